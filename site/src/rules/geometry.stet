@@ -22,9 +22,16 @@ fn Segment.is_beside(self, line: Segment) -> Bool {
   (first > 0 and last > 0) or (first < 0 and last < 0)
 }
 
-// Two segments on the very same line never count as clear, which errs on the safe side.
+fn Segment.is_west_or_north_of(self, other: Segment) -> Bool {
+  max(@from.x, @to.x) < min(other.from.x, other.to.x)
+    or max(@from.y, @to.y) < min(other.from.y, other.to.y)
+}
+
 pub fn Segment.is_clear_of(self, other: Segment) -> Bool {
-  @is_beside(other) or other.is_beside(self)
+  @is_west_or_north_of(other)
+    or other.is_west_or_north_of(self)
+    or @is_beside(other)
+    or other.is_beside(self)
 }
 
 // Whether the point that's i/n of the way along `a` is also j/n of the way along `b`.
@@ -42,7 +49,17 @@ pub proof fn clear_segments_never_meet(step: Segment, fence: Segment, i: Int, j:
   if meet_at(step, fence, i, j, n) {
     reaches_the_line(step, fence, i, j, n)
     reaches_the_line(fence, step, j, i, n)
+    spans_overlap(step.from.x, step.to.x, fence.from.x, fence.to.x, i, j, n)
+    spans_overlap(step.from.y, step.to.y, fence.from.y, fence.to.y, i, j, n)
   }
+}
+
+proof fn spans_overlap(a: Int, b: Int, c: Int, d: Int, i: Int, j: Int, n: Int) {
+  require n > 0 and 0 <= i <= n and 0 <= j <= n and n * a + i * (b - a) == n * c + j * (d - c)
+  claim max(a, b) >= min(c, d) and max(c, d) >= min(a, b)
+
+  prove n * min(a, b) <= n * a + i * (b - a) <= n * max(a, b)
+  prove n * min(c, d) <= n * c + j * (d - c) <= n * max(c, d)
 }
 
 // The side that the meeting point is on is a weighted mean of the sides that the ends are on.

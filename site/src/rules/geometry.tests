@@ -5,6 +5,7 @@ fn can_step(from: Point, to: Point) -> Bool { Segment { from, to }.is_clear_of(f
 test "a step may run beside a fence, or pass its end" {
   expect can_step(point(1, 0), point(101, 100))
   expect can_step(point(90, 101), point(110, 101))
+  expect can_step(point(101, 101), point(120, 120))
 }
 
 test "a step may not cross a fence, land on it or graze its post" {
