@@ -1,0 +1,76 @@
+// One attempt at a job, advanced a tick at a time. The same orders always give the same run.
+import vectors { vec2 }
+import ../rules/geometry { Segment }
+import ../rules/plan { pen_at }
+import ../rules/yards { Animal, Yards }
+import ./body
+import ./flocking
+import ./ground { Vec, tick_seconds, to_point, to_vec }
+import ./hand { Hand, Order }
+import ./jobs { Job }
+import ./sheep { Sheep, Surroundings }
+
+pub type Run {
+  pub readonly job: Job,
+  pub readonly yards: Yards,
+  pub readonly flock: List<Sheep>,
+  pub readonly hand: Hand,
+  pub order: Order = :stand,
+  pub readonly ticks: Size = 0,
+}
+
+pub fn Run.new(job: Job) -> Run { Run.staged(job, job.muster(), vec2(1.5, 1.6)) }
+
+// A run that starts with everyone standing where you say.
+pub fn Run.staged(job: Job, animals: [Animal], hand_at: Vec) -> Run {
+  flock = List.filled_by(animals.size, i => {
+    (Animal { kind, spot }, angle) = (animals[i], F64(i) * 1.7)
+    Sheep {
+      tag: i + 1,
+      kind,
+      at: to_vec(spot),
+      pen: pen_at(spot),
+      heading: vec2(angle.cos(), angle.sin()),
+    }
+  })
+
+  Run { job, yards: Yards(animals), flock, hand: Hand { at: hand_at } }
+}
+
+pub fn Run.surroundings(self) -> Surroundings {
+  Surroundings {
+    yards: @yards,
+    flock: @flock,
+    hand: @hand.at,
+    flight_zone: @job.flight_zone,
+    seconds: F64(@ticks) * tick_seconds,
+  }
+}
+
+pub fn Run.tick(edit self) {
+  rails = @yards.rails()
+  @hand.follow(@order, rails)
+
+  // They all make up their minds before any of them moves.
+  around = @surroundings()
+  wishes = @flock.map(sheep => {
+    flocking.flee(sheep, around)
+      + flocking.keep_company(sheep, around)
+      + flocking.amble(sheep, around)
+  })
+
+  for index, wish in wishes { @move_sheep(index, wish, rails) }
+  @ticks += 1
+}
+
+fn Run.move_sheep(edit self, index: Int, wish: Vec, rails: [Segment]) {
+  step = body.next_step(@flock[index], wish, @flock, rails)
+  _ = @yards.walk(index, to_point(@flock[index].at + step))
+
+  spot = @yards.animals[index].spot
+  edit sheep = @flock[index]
+  sheep.velocity = (to_vec(spot) - sheep.at) / tick_seconds
+  sheep.at = to_vec(spot)
+  sheep.pen = pen_at(spot)
+  sheep.heading = body.turned(sheep.heading, wish.mix(sheep.velocity, 0.6))
+}

@@ -1,0 +1,16 @@
+// Helpers that set up a scene and let it play.
+import vectors { vec2 }
+import ../rules/yards { Animal }
+import ./ground { ticks_per_second, to_point }
+import ./run { Run }
+
+pub const far_away = (25.0, 14.5)
+
+pub fn ewes_at(spots: [(F64, F64)], hand: (F64, F64) = far_away) -> Run {
+  animals = spots.map(((x, y)) => Animal { kind: :ewe, spot: to_point(vec2(x, y)) })
+  Run.staged(:house, animals, vec2(hand.0, hand.1))
+}
+
+pub fn play(edit run: Run, seconds: Int) {
+  for _ in 0..seconds * ticks_per_second { run.tick() }
+}
