@@ -5,6 +5,7 @@ import ../rules/plan { pen_at }
 import ../rules/yards { Animal, Yards }
 import ./body
 import ./flocking
+import ./frame { Frame }
 import ./ground { Vec, tick_seconds, to_point, to_vec }
 import ./hand { Hand, Order }
 import ./jobs { Job }
@@ -19,7 +20,7 @@ pub type Run {
   pub readonly ticks: Size = 0,
 }
 
-pub fn Run.new(job: Job) -> Run { Run.staged(job, job.muster(), vec2(1.5, 1.6)) }
+pub fn Run.new(job: Job) -> Run { Run.staged(job, job.muster(), vec2(1.8, 2.0)) }
 
 // A run that starts with everyone standing where you say.
 pub fn Run.staged(job: Job, animals: [Animal], hand_at: Vec) -> Run {
@@ -46,6 +47,8 @@ pub fn Run.surroundings(self) -> Surroundings {
     seconds: F64(@ticks) * tick_seconds,
   }
 }
+
+pub fn Run.frame(self) -> Frame { Frame(@yards, @flock, @hand) }
 
 pub fn Run.tick(edit self) {
   rails = @yards.rails()

@@ -1,0 +1,13 @@
+.sign { fill: #5e4020; text-anchor: middle; font-family: var(--font-heading); font-weight: 700 }
+.sign.ewes { fill: #8a3508 }
+.sign.lambs { fill: #174c7c }
+.pen-name { font-size: 40px; letter-spacing: 2px }
+.pen-count { font-size: 92px; opacity: 0.8 }
+
+.zone { fill: #fff; fill-opacity: 0.1; stroke: #fff; stroke-opacity: 0.7; stroke-width: 4; stroke-dasharray: 4 18; stroke-linecap: round }
+
+.leaf { --paint: #e4e9ea; stroke-linecap: round }
+.leaf[data-gate="sorting"] { --paint: #ffd23e }
+.leaf-edge { stroke: #30363a; stroke-width: 16 }
+.leaf-bar { stroke: var(--paint); stroke-width: 9 }
+.hinge { fill: var(--paint); stroke: #30363a; stroke-width: 5 }

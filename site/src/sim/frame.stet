@@ -1,0 +1,43 @@
+// All that's needed to draw one moment of a run.
+import ../rules/gates { Gate }
+import ../rules/plan { Pen }
+import ../rules/yards { Kind, Yards, count_in }
+import ./ground { Vec, to_vec }
+import ./hand { Hand }
+import ./sheep { Sheep }
+
+pub data Figure { key tag: Int, kind: Kind, at: Vec, heading: Vec }
+
+pub type Frame {
+  pub readonly figures: List<Figure>,
+  pub readonly hand: Hand,
+  tips: List<Vec>,
+  counts: List<Int>,
+}
+
+pub fn Frame.new(yards: Yards, flock: [Sheep], hand: Hand) -> Frame {
+  Frame {
+    figures: flock.map(it => Figure { tag: it.tag, kind: it.kind, at: it.at, heading: it.heading }),
+    hand,
+    tips: Gate.all.map(gate => to_vec(yards.leaf(gate).to)),
+    counts: Pen.all.map(pen => count_in(yards.animals, pen)),
+  }
+}
+
+pub fn Frame.tip(self, gate: Gate) -> Vec { @tips[Int(gate)] }
+
+pub fn Frame.count(self, pen: Pen) -> Int { @counts[Int(pen)] }
+
+// A screen draws more often than the run ticks. In between, a sheep is drawn part of the way along
+// the very step that the rules allowed.
+pub fn Frame.toward(self, next: Frame, part: F64) -> Frame {
+  var between = copy next
+  for index, edit figure in between.figures {
+    figure.at = @figures[index].at.mix(figure.at, part)
+    figure.heading = @figures[index].heading.mix(figure.heading, part)
+  }
+
+  for index, edit tip in between.tips { tip = @tips[index].mix(tip, part) }
+  between.hand.at = @hand.at.mix(next.hand.at, part)
+  between
+}
