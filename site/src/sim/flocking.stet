@@ -1,6 +1,7 @@
 // How a sheep moves in an open pen. Each instinct is a velocity, and she follows their sum.
 import vectors { vec2 }
-import ./ground { Vec, direction, distance, ramp, still }
+import ../rules/gates { Gate }
+import ./ground { Vec, direction, distance, nearest_on, ramp, still, to_vec }
 import ./sheep { Sheep, Surroundings }
 
 const fleeing_speed = 2.6
@@ -24,6 +25,20 @@ pub fn keep_company(sheep: Sheep, around: Surroundings) -> Vec {
   if mates == 0 { return still }
   loneliness = ramp(distance(sheep.at, center / mates), 0.9 + 0.3 * mates.sqrt(), company_range)
   direction(sheep.at, center / mates) * loneliness + drift * (0.55 / mates)
+}
+
+// She steps away from a big gate that's swinging, and out toward its tip, so it doesn't pin her.
+pub fn dodge_gates(sheep: Sheep, around: Surroundings) -> Vec {
+  var dodge = still
+  for gate in [Gate.yard, Gate.ewe_return, Gate.lamb_return] {
+    if not around.latches.is_swinging(gate, around.yards) { continue }
+    leaf = around.yards.leaf(gate)
+    nearest = nearest_on(leaf, sheep.at)
+    way = direction(nearest, sheep.at) + direction(to_vec(leaf.from), to_vec(leaf.to))
+    dodge += way * (1.3 * ramp(distance(nearest, sheep.at), 1.0, 0.5))
+  }
+
+  dodge
 }
 
 // Now and then she ambles a step or two. Her tag puts her out of time with the rest.

@@ -9,6 +9,7 @@ import ./frame { Frame }
 import ./ground { Vec, tick_seconds, to_point, to_vec }
 import ./hand { Hand, Order }
 import ./jobs { Job }
+import ./latches { Latches }
 import ./sheep { Sheep, Surroundings }
 
 pub type Run {
@@ -16,6 +17,7 @@ pub type Run {
   pub readonly yards: Yards,
   pub readonly flock: List<Sheep>,
   pub readonly hand: Hand,
+  pub latches: Latches = Latches(),
   pub order: Order = :stand,
   pub readonly ticks: Size = 0,
 }
@@ -41,6 +43,7 @@ pub fn Run.staged(job: Job, animals: [Animal], hand_at: Vec) -> Run {
 pub fn Run.surroundings(self) -> Surroundings {
   Surroundings {
     yards: @yards,
+    latches: @latches,
     flock: @flock,
     hand: @hand.at,
     flight_zone: @job.flight_zone,
@@ -51,6 +54,7 @@ pub fn Run.surroundings(self) -> Surroundings {
 pub fn Run.frame(self) -> Frame { Frame(@yards, @flock, @hand) }
 
 pub fn Run.tick(edit self) {
+  @latches.swing_gates(edit @yards)
   rails = @yards.rails()
   @hand.follow(@order, rails)
 
@@ -58,6 +62,7 @@ pub fn Run.tick(edit self) {
   around = @surroundings()
   wishes = @flock.map(sheep => {
     flocking.flee(sheep, around)
+      + flocking.dodge_gates(sheep, around)
       + flocking.keep_company(sheep, around)
       + flocking.amble(sheep, around)
   })

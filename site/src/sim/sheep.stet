@@ -2,6 +2,7 @@
 import ../rules/plan { Pen }
 import ../rules/yards { Kind, Yards }
 import ./ground { Vec, direction, distance, ramp, still }
+import ./latches { Latches }
 
 pub data Sheep {
   tag: Int,
@@ -20,6 +21,7 @@ pub table girth(kind: Kind) -> F64 {
 
 pub data Surroundings {
   yards: read Yards,
+  latches: read Latches,
   flock: [Sheep],
   hand: Vec,
   flight_zone: F64,
