@@ -1,7 +1,9 @@
 // The parts of the picture that never move.
 import random
 import ../rules/plan { divide, east, middle, north, south, west }
-import ./units { picture_height, picture_width }
+import ../sim/ground { Vec }
+import ../sim/pens { ewe_hay, lamb_hay }
+import ./units { cm, picture_height, picture_width }
 
 data Speck { x: Int, y: Int, size: Int }
 
@@ -27,7 +29,8 @@ pub view Ground() {
   </g>
   <path class="pebbles" d={pebbles}/>
   <path class="tufts" d={tufts}/>
-  for y in [340, 1160] { <HayRing x={2300} y={y}/> }
+  <Hay at={ewe_hay}/>
+  <Hay at={lamb_hay}/>
 }
 
 // Each half laps over the middle a little, so that there's no seam.
@@ -46,8 +49,8 @@ view HalfOfTheYards(is_south: Bool) {
   />
 }
 
-view HayRing(x: Int, y: Int) {
-  <g transform="translate({x} {y})">
+view Hay(at: Vec) {
+  <g transform="translate({cm(at.x)} {cm(at.y)})">
     <ellipse class="hay" rx="105" ry="85"/>
     for turn in 0..22 {
       <path class="straw" transform="rotate({turn * 137})" d="M{10 + turn * 4} -18l12 38"/>

@@ -7,12 +7,17 @@ import ./sheep { Sheep, Surroundings }
 const fleeing_speed = 2.6
 const company_range = 5.0
 
-pub fn flee(sheep: Sheep, around: Surroundings) -> Vec {
+pub fn instinct(sheep: Sheep, around: Surroundings) -> Vec {
+  idling = keep_company(sheep, around) + amble(sheep, around)
+  flee(sheep, around) + dodge_gates(sheep, around) + idling * (1 - sheep.urge)
+}
+
+fn flee(sheep: Sheep, around: Surroundings) -> Vec {
   sheep.away_from_hand(around) * (fleeing_speed * sheep.pressure(around))
 }
 
 // She drifts toward the others in her pen, and goes the way that they're going.
-pub fn keep_company(sheep: Sheep, around: Surroundings) -> Vec {
+fn keep_company(sheep: Sheep, around: Surroundings) -> Vec {
   var center = still, drift = still, mates = 0.0
   for other in around.flock {
     if other.tag == sheep.tag or other.pen != sheep.pen { continue }
@@ -28,7 +33,7 @@ pub fn keep_company(sheep: Sheep, around: Surroundings) -> Vec {
 }
 
 // She steps away from a big gate that's swinging, and out toward its tip, so it doesn't pin her.
-pub fn dodge_gates(sheep: Sheep, around: Surroundings) -> Vec {
+fn dodge_gates(sheep: Sheep, around: Surroundings) -> Vec {
   var dodge = still
   for gate in [Gate.yard, Gate.ewe_return, Gate.lamb_return] {
     if not around.latches.is_swinging(gate, around.yards) { continue }
@@ -42,7 +47,7 @@ pub fn dodge_gates(sheep: Sheep, around: Surroundings) -> Vec {
 }
 
 // Now and then she ambles a step or two. Her tag puts her out of time with the rest.
-pub fn amble(sheep: Sheep, around: Surroundings) -> Vec {
+fn amble(sheep: Sheep, around: Surroundings) -> Vec {
   phase = F64(sheep.tag) * 2.4
   angle = phase * 3 + around.seconds * 0.21
   vec2(angle.cos(), angle.sin()) * (0.25 * ramp((around.seconds * 0.5 + phase).sin(), 0.85, 0.95))

@@ -4,13 +4,14 @@ import ../rules/geometry { Segment }
 import ../rules/plan { pen_at }
 import ../rules/yards { Animal, Yards }
 import ./body
-import ./flocking
 import ./frame { Frame }
 import ./ground { Vec, tick_seconds, to_point, to_vec }
 import ./hand { Hand, Order }
 import ./jobs { Job }
 import ./latches { Latches }
-import ./sheep { Sheep, Surroundings }
+import ./pens
+import ./race
+import ./sheep { Intent, Sheep, Surroundings }
 
 pub type Run {
   pub readonly job: Job,
@@ -27,7 +28,8 @@ pub fn Run.new(job: Job) -> Run { Run.staged(job, job.muster(), vec2(1.8, 2.0)) 
 // A run that starts with everyone standing where you say.
 pub fn Run.staged(job: Job, animals: [Animal], hand_at: Vec) -> Run {
   flock = List.filled_by(animals.size, i => {
-    (Animal { kind, spot }, angle) = (animals[i], F64(i) * 1.7)
+    Animal { kind, spot } = animals[i]
+    angle = if pen_at(spot) == :race { 0.0 } else { F64(i) * 1.7 }
     Sheep {
       tag: i + 1,
       kind,
@@ -60,19 +62,18 @@ pub fn Run.tick(edit self) {
 
   // They all make up their minds before any of them moves.
   around = @surroundings()
-  wishes = @flock.map(sheep => {
-    flocking.flee(sheep, around)
-      + flocking.dodge_gates(sheep, around)
-      + flocking.keep_company(sheep, around)
-      + flocking.amble(sheep, around)
+  intents = @flock.map(it => if it.pen == :race {
+    race.decide(it, around)
+  } else {
+    pens.decide(it, around)
   })
 
-  for index, wish in wishes { @move_sheep(index, wish, rails) }
+  for index, intent in intents { @move_sheep(index, intent, rails) }
   @ticks += 1
 }
 
-fn Run.move_sheep(edit self, index: Int, wish: Vec, rails: [Segment]) {
-  step = body.next_step(@flock[index], wish, @flock, rails)
+fn Run.move_sheep(edit self, index: Int, intent: Intent, rails: [Segment]) {
+  step = body.next_step(@flock[index], intent.wish, @flock, rails)
   _ = @yards.walk(index, to_point(@flock[index].at + step))
 
   spot = @yards.animals[index].spot
@@ -80,5 +81,7 @@ fn Run.move_sheep(edit self, index: Int, wish: Vec, rails: [Segment]) {
   sheep.velocity = (to_vec(spot) - sheep.at) / tick_seconds
   sheep.at = to_vec(spot)
   sheep.pen = pen_at(spot)
-  sheep.heading = body.turned(sheep.heading, wish.mix(sheep.velocity, 0.6))
+  sheep.heading =
+    body.turned(sheep.heading, intent.facing else intent.wish.mix(sheep.velocity, 0.6))
+  (sheep.urge, sheep.doubt, sheep.trouble) = (intent.urge, intent.doubt, intent.trouble)
 }

@@ -1,8 +1,10 @@
 // One sheep, and what she knows of the world.
 import ../rules/plan { Pen }
 import ../rules/yards { Kind, Yards }
-import ./ground { Vec, direction, distance, ramp, still }
+import ./ground { Vec, direction, distance, ramp, still, tick_seconds }
 import ./latches { Latches }
+
+pub type Trouble = balk | turnback
 
 pub data Sheep {
   tag: Int,
@@ -12,6 +14,20 @@ pub data Sheep {
   pen: Pen,
   heading: Vec,
   velocity: Vec = still,
+  // How much she wants to go on through the yards, from 0 to 1.
+  urge: F64 = 0.0,
+  // How many seconds she has stood in the race with the hand ahead of her.
+  doubt: F64 = 0.0,
+  trouble: Trouble? = none,
+}
+
+// What she has decided for this tick. She faces the way that she's going, unless `facing` says.
+pub data Intent {
+  wish: Vec,
+  facing: Vec? = none,
+  urge: F64 = 0.0,
+  doubt: F64 = 0.0,
+  trouble: Trouble? = none,
 }
 
 pub table girth(kind: Kind) -> F64 {
@@ -34,3 +50,38 @@ pub fn Sheep.pressure(self, around: Surroundings) -> F64 {
 }
 
 pub fn Sheep.away_from_hand(self, around: Surroundings) -> Vec { direction(around.hand, @at) }
+
+pub fn Sheep.is_pressed(self, around: Surroundings) -> Bool { @pressure(around) > 0.25 }
+
+// Her shoulder is her point of balance. Someone behind it sends her on, and someone ahead of it
+// sends her back.
+pub fn shoulder(at: Vec, heading: Vec) -> Vec { at + heading * 0.25 }
+
+pub fn Sheep.has_ahead_of_shoulder(self, hand: Vec) -> Bool {
+  (hand - shoulder(@at, @heading)).dot(@heading) > 0
+}
+
+// The urge to go on comes from the hand behind her, or from a sheep in front who's going. It fades
+// with time, and a little with each sheep that passes it back.
+pub fn Sheep.urge_to_go(self, ahead: Vec, around: Surroundings) -> F64 {
+  is_behind = ramp(@away_from_hand(around).dot(ahead), -0.3, 0.1)
+  var urge = max(@urge - 0.13 * tick_seconds, ramp(@pressure(around), 0.0, 0.2) * is_behind)
+  for other in around.flock {
+    if other.urge > urge and @is_led_by(other, ahead) { urge = max(urge, 0.86 * other.urge) }
+  }
+
+  urge
+}
+
+fn Sheep.is_led_by(self, other: Sheep, ahead: Vec) -> Bool {
+  can_follow(@pen, other.pen)
+    and distance(@at, other.at) < 2.6
+    and direction(@at, other.at).dot(ahead) > 0.4
+    and other.velocity.dot(ahead) > 0.3
+}
+
+table can_follow(from: Pen, into: Pen) -> Bool {
+  :holding | :forcing => true
+  :forcing | :race    => true
+  else                => from == into
+}

@@ -1,8 +1,10 @@
 // Helpers that set up a scene and let it play.
 import vectors { vec2 }
+import ../rules/gates { Gate }
 import ../rules/yards { Animal }
 import ./ground { ticks_per_second, to_point }
 import ./run { Run }
+import ./sheep { Trouble }
 
 pub const far_away = (25.0, 14.5)
 
@@ -13,4 +15,21 @@ pub fn ewes_at(spots: [(F64, F64)], hand: (F64, F64) = far_away) -> Run {
 
 pub fn play(edit run: Run, seconds: Int) {
   for _ in 0..seconds * ticks_per_second { run.tick() }
+}
+
+pub fn open(edit run: Run, gates: [Gate]) {
+  for gate in gates { run.latches.toggle(gate) }
+}
+
+// Plays on, and returns each kind of trouble that any sheep got into, in order.
+pub fn troubles_within(edit run: Run, seconds: Int) -> List<Trouble> {
+  var seen = List<Trouble>()
+  for _ in 0..seconds * ticks_per_second {
+    run.tick()
+    for trouble in run.flock.filter_map(it => it.trouble) {
+      if not seen.has(trouble) { seen.push(trouble) }
+    }
+  }
+
+  seen
 }
