@@ -57,7 +57,7 @@ pub fn decide(sheep: Sheep, around: Surroundings) -> Intent {
 
   // She only learns that the race is blocked when she looks down it. Any other gate she can see.
   if sheep.pen == :forcing {
-    if must_wait_her_turn(sheep, around) {
+    if range < 1.5 and (must_wait_her_turn(sheep, around) or is_wedged(around.flock)) {
       return Intent { ..hang_back(instinct, ahead, range), urge }
     }
 
@@ -98,9 +98,12 @@ fn give_ground(sheep: Sheep, around: Surroundings, ahead: Vec, instinct: Vec) ->
 
 // The race takes one at a time, so she lets any sheep who's nearer to it go first.
 fn must_wait_her_turn(sheep: Sheep, around: Surroundings) -> Bool {
-  distance(sheep.at, race_mouth) < 1.5 and around.flock.any(other => {
-    other.pen is :forcing | :race and other.at.x > sheep.at.x and other.at.x < sheep.at.x + 0.8
-  })
+  around.flock.any(other => other.pen is :forcing | :race and 0 < other.at.x - sheep.at.x < 0.8)
+}
+
+// Two sheep who are shoving from behind are enough to wedge the leaders in the mouth of the race.
+fn is_wedged(flock: [Sheep]) -> Bool {
+  flock.count(it => it.pen == :forcing and it.trouble == :jam(:queue)) >= 2
 }
 
 // Hay draws sorted sheep clear of the sorting gate, until their return gate is opened.

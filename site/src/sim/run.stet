@@ -2,6 +2,8 @@
 import vectors { vec2 }
 import ../rules/geometry { Segment }
 import ../rules/plan { pen_at }
+import ../rules/scoring { Percent }
+import ../rules/stress { Gauge }
 import ../rules/yards { Animal, Yards }
 import ./body
 import ./frame { Frame }
@@ -9,6 +11,7 @@ import ./ground { Vec, tick_seconds, to_point, to_vec }
 import ./hand { Hand, Order }
 import ./jobs { Job }
 import ./latches { Latches }
+import ./nerves
 import ./pens
 import ./race
 import ./sheep { Intent, Sheep, Surroundings }
@@ -20,6 +23,7 @@ pub type Run {
   pub readonly hand: Hand,
   pub latches: Latches = Latches(),
   pub order: Order = :stand,
+  pub readonly stress: Gauge = Gauge(),
   pub readonly ticks: Size = 0,
 }
 
@@ -68,7 +72,9 @@ pub fn Run.tick(edit self) {
     pens.decide(it, around)
   })
 
+  @flock = List.filled_by(@flock.size, i => nerves.react(@flock[i], intents[i], around))
   for index, intent in intents { @move_sheep(index, intent, rails) }
+  @stress.record(@flock.map(it => Percent((it.fright * 100).round().to_int_clamped(0, 100))))
   @ticks += 1
 }
 
@@ -83,5 +89,4 @@ fn Run.move_sheep(edit self, index: Int, intent: Intent, rails: [Segment]) {
   sheep.pen = pen_at(spot)
   sheep.heading =
     body.turned(sheep.heading, intent.facing else intent.wish.mix(sheep.velocity, 0.6))
-  (sheep.urge, sheep.doubt, sheep.trouble) = (intent.urge, intent.doubt, intent.trouble)
 }

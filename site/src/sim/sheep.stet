@@ -4,7 +4,8 @@ import ../rules/yards { Kind, Yards }
 import ./ground { Vec, direction, distance, ramp, still, tick_seconds }
 import ./latches { Latches }
 
-pub type Trouble = balk | turnback
+pub type Obstacle = shut_gate | queue | fence
+pub type Trouble = balk | turnback | jam(Obstacle)
 
 pub data Sheep {
   tag: Int,
@@ -18,6 +19,10 @@ pub data Sheep {
   urge: F64 = 0.0,
   // How many seconds she has stood in the race with the hand ahead of her.
   doubt: F64 = 0.0,
+  // How many seconds she has been pressed with nowhere to go.
+  pinned: F64 = 0.0,
+  // This is 0 when she's settled, and 1 in a panic.
+  fright: F64 = 0.0,
   trouble: Trouble? = none,
 }
 

@@ -1,0 +1,39 @@
+import vectors { vec2 }
+import ../rules/scoring { stress_limit }
+import ./staging { ewes_at, open, play, troubles_within }
+
+test "pressing a sheep against a shut gate jams her, and stepping back settles her" {
+  var run = ewes_at([(18.0, 7.5)], hand: (17.0, 9.0))
+  expect troubles_within(edit run, 10) == [:balk, :jam(:shut_gate)]
+  expect run.stress.now > stress_limit
+
+  run.order = :walk_to(vec2(14.0, 13.0))
+  play(edit run, 20)
+  expect run.flock[0].trouble == :balk
+  expect run.stress.now == 0 and run.stress.peak > stress_limit
+}
+
+test "a sheep who's held in a corner is jammed on the fence" {
+  var run = ewes_at([(8.5, 13.5)], hand: (7.2, 12.2))
+  expect troubles_within(edit run, 3) == [:jam(:fence)]
+}
+
+test "a sheep who has room to move off isn't frightened" {
+  var run = ewes_at([(5.0, 6.0)], hand: (5.0, 4.0))
+  expect troubles_within(edit run, 6).is_empty()
+  expect run.stress.peak == 0
+}
+
+test "a crowded mob wedges in the mouth of the race until she steps back" {
+  mob = [(14.2, 7.1), (14.1, 7.9), (13.5, 7.5), (13.3, 6.7), (13.3, 8.3), (12.7, 7.1), (12.7, 7.9)]
+  var run = ewes_at(mob, hand: (11.8, 7.5))
+  open(edit run, [:race])
+  expect troubles_within(edit run, 4) == [:jam(:queue)]
+  waiting = run.frame().count(:forcing)
+  play(edit run, 5)
+  expect run.frame().count(:forcing) == waiting
+
+  run.order = :walk_to(vec2(10.2, 7.5))
+  play(edit run, 8)
+  expect run.frame().count(:forcing) < waiting
+}
