@@ -1,6 +1,5 @@
 // Turns where a sheep wants to go into the step that she tries. This keeps bodies from overlapping,
 // for the look of it. It's Yards.walk that keeps her on her own side of a fence.
-import vectors { vec2 }
 import ../rules/geometry { Segment }
 import ./ground { Vec, direction, distance, limited, nearest_on, ramp, still, tick_seconds }
 import ./sheep { Sheep, girth }
@@ -17,8 +16,7 @@ data Contact { outward: Vec, depth: F64, retreat: F64 = 0.0 }
 pub fn turned(heading: Vec, toward: Vec) -> Vec {
   if toward.length() < least_speed { return heading }
   most = radians_per_second * tick_seconds * ramp(toward.length(), 0.0, 0.8)
-  angle = heading.cross(toward).atan2(heading.dot(toward)).clamp(-most, most)
-  heading.rotate(vec2(angle.cos(), angle.sin()))
+  ground.turned_toward(heading, toward, most)
 }
 
 pub fn next_step(sheep: Sheep, wish: Vec, flock: [Sheep], rails: [Segment]) -> Vec {

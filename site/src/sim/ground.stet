@@ -30,6 +30,11 @@ pub fn limited(vector: Vec, longest: F64) -> Vec {
   if length > longest { vector * (longest / length) } else { vector }
 }
 
+pub fn turned_toward(heading: Vec, wanted: Vec, most_radians: F64) -> Vec {
+  angle = heading.cross(wanted).atan2(heading.dot(wanted)).clamp(-most_radians, most_radians)
+  heading.rotate(vec2(angle.cos(), angle.sin()))
+}
+
 pub fn nearest_on(rail: Segment, at: Vec) -> Vec {
   start = to_vec(rail.from)
   along = to_vec(rail.to) - start

@@ -3,11 +3,12 @@ import random
 import ../rules/geometry { point }
 import ../rules/yards { Animal, Kind }
 
-// `flight_zone` is how near she can come, in meters, before a sheep moves off.
-pub table Job | title: Str    | ewes: Int | lambs: Int | flight_zone: F64 {
-  house       | "House mob"   | 5         | 4          | 4.0
-  weaning     | "Weaning day" | 9         | 8          | 4.4
-  hill        | "Hill mob"    | 13        | 13         | 4.8
+// `flight_zone` is how near she can come, in meters, before a sheep moves off. `pace` is how fast
+// they file down the race, in meters a second.
+pub table Job | title: Str    | ewes: Int | lambs: Int | flight_zone: F64 | pace: F64 {
+  house       | "House mob"   | 5         | 4          | 4.0              | 0.9
+  weaning     | "Weaning day" | 9         | 8          | 4.4              | 1.05
+  hill        | "Hill mob"    | 13        | 13         | 4.8              | 1.25
 }
 
 pub fn Job.flock(self) -> Int { @ewes + @lambs }

@@ -1,7 +1,7 @@
 // What a sheep decides in an open pen. She goes with the flock, and makes for the way out if she's
 // driven toward it or sees another sheep going.
 import vectors { vec2 }
-import ../rules/gates { Gate }
+import ../rules/gates { Gate, last_notch }
 import ../rules/plan { Pen }
 import ./flocking
 import ./ground { Vec, direction, distance, eastward, meters, ramp, still, to_vec }
@@ -64,14 +64,14 @@ pub fn decide(sheep: Sheep, around: Surroundings) -> Intent {
     return go_on(instinct, ahead, urge)
   }
 
-  // If she made for a gate that was still swinging, she'd hold it half shut with her own nose.
-  is_clear = is_open and not around.latches.is_swinging(way.gate, around.yards)
+  // If she made for a gate before it had swung clear, she'd hold it half shut with her own nose.
+  is_clear = is_open and around.yards.notch(way.gate) >= last_notch - 2
   go_on(instinct, ahead, if is_clear { urge_for_gateway(urge, range) } else { 0.0 })
 }
 
 // A gateway has to be near for her to notice it, and once she's in it she hurries through.
 fn urge_for_gateway(urge: F64, range: F64) -> F64 {
-  if range < 1.3 and urge > 0.3 { max(urge, 0.6) } else { min(urge, ramp(range, 8.0, 3.0)) }
+  if range < 1.3 and urge > 0.3 { max(urge, 0.6) } else { min(urge, ramp(range, 11.0, 3.0)) }
 }
 
 // The more set she is on the way out, the more she turns her other instincts toward it.
@@ -93,7 +93,10 @@ fn give_ground(sheep: Sheep, around: Surroundings, ahead: Vec, instinct: Vec) ->
     return Intent { wish: instinct - ahead * 0.6, trouble: Trouble.turnback }
   }
 
-  Intent { wish: instinct }
+  // Otherwise she sidles round the hand toward an open gate, which gets her off a back fence.
+  if not around.latches.is_open(way_out(sheep.pen).gate) { return Intent { wish: instinct } }
+  sideways = sheep.away_from_hand(around).perpendicular()
+  Intent { wish: instinct + sideways * (0.8 * sideways.dot(ahead).sign()) }
 }
 
 // The race takes one at a time, so she lets any sheep who's nearer to it go first.

@@ -5,7 +5,6 @@ import ../rules/plan
 import ./ground { Vec, direction, eastward, meters, ramp, still, tick_seconds, to_point }
 import ./sheep { Intent, Sheep, Surroundings, Trouble }
 
-const filing_speed = 1.15
 const backing_speed = 0.8
 
 // She stands this long before she backs away, so a hand who walks briskly past doesn't turn her.
@@ -29,7 +28,7 @@ pub fn decide(sheep: Sheep, around: Surroundings) -> Intent {
   sees_daylight = sheep.at.x > meters(race_gate_post) - 1.6 and not is_dead_end(sheep, around)
   urge = max(sheep.urge_to_go(eastward, around), if sees_daylight { 0.7 } else { 0.0 })
   gap = room_ahead(sheep, around)
-  speed = filing_speed * ramp(urge, 0.25, 0.5) * ramp(gap, 1.1, 1.7) - 0.5 * ramp(gap, 1.0, 0.7)
+  speed = around.job.pace * ramp(urge, 0.25, 0.5) * ramp(gap, 1.1, 1.7) - 0.5 * ramp(gap, 1.0, 0.7)
   Intent { ..in_line(sheep, speed), urge }
 }
 

@@ -1,13 +1,13 @@
 // One attempt at a job, advanced a tick at a time. The same orders always give the same run.
 import vectors { vec2 }
 import ../rules/geometry { Segment }
-import ../rules/plan { pen_at }
-import ../rules/scoring { Percent }
+import ../rules/plan { pen_at, race_end }
+import ../rules/scoring { Percent, Score }
 import ../rules/stress { Gauge }
 import ../rules/yards { Animal, Yards }
 import ./body
 import ./frame { Frame }
-import ./ground { Vec, tick_seconds, to_point, to_vec }
+import ./ground { Vec, meters, tick_seconds, ticks_per_second, to_point, to_vec }
 import ./hand { Hand, Order }
 import ./jobs { Job }
 import ./latches { Latches }
@@ -15,6 +15,12 @@ import ./nerves
 import ./pens
 import ./race
 import ./sheep { Intent, Sheep, Surroundings }
+
+// Every tick is kept for the replay, so a run can't go on for ever.
+pub const longest_minutes = 20
+
+// A run goes on for a moment after the last sheep is sorted, so that she's seen to walk clear.
+const settling_ticks = 30
 
 pub type Run {
   pub readonly job: Job,
@@ -25,6 +31,7 @@ pub type Run {
   pub order: Order = :stand,
   pub readonly stress: Gauge = Gauge(),
   pub readonly ticks: Size = 0,
+  ticks_sorted: Size = 0,
 }
 
 pub fn Run.new(job: Job) -> Run { Run.staged(job, job.muster(), vec2(1.8, 2.0)) }
@@ -52,7 +59,7 @@ pub fn Run.surroundings(self) -> Surroundings {
     latches: @latches,
     flock: @flock,
     hand: @hand.at,
-    flight_zone: @job.flight_zone,
+    job: @job,
     seconds: F64(@ticks) * tick_seconds,
   }
 }
@@ -76,6 +83,7 @@ pub fn Run.tick(edit self) {
   for index, intent in intents { @move_sheep(index, intent, rails) }
   @stress.record(@flock.map(it => Percent((it.fright * 100).round().to_int_clamped(0, 100))))
   @ticks += 1
+  @ticks_sorted = if @score().right == @flock.size { @ticks_sorted + 1 } else { 0 }
 }
 
 fn Run.move_sheep(edit self, index: Int, intent: Intent, rails: [Segment]) {
@@ -89,4 +97,19 @@ fn Run.move_sheep(edit self, index: Int, intent: Intent, rails: [Segment]) {
   sheep.pen = pen_at(spot)
   sheep.heading =
     body.turned(sheep.heading, intent.facing else intent.wish.mix(sheep.velocity, 0.6))
+}
+
+// The sheep in the race who have yet to pass the tip of the sorting gate, leader first.
+pub fn Run.lined_up(self) -> List<Sheep> {
+  @flock
+    .filter(it => it.pen == :race and it.at.x < meters(race_end) + 0.2)
+    .sorted_by(it => -it.at.x)
+}
+
+pub fn Run.seconds(self) -> Size { @ticks / ticks_per_second }
+
+pub fn Run.score(self) -> Score { scoring.score(@yards.animals, @seconds(), @stress.peak) }
+
+pub fn Run.is_over(self) -> Bool {
+  @ticks_sorted >= settling_ticks or @seconds() >= longest_minutes * 60
 }

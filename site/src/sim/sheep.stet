@@ -2,6 +2,7 @@
 import ../rules/plan { Pen }
 import ../rules/yards { Kind, Yards }
 import ./ground { Vec, direction, distance, ramp, still, tick_seconds }
+import ./jobs { Job }
 import ./latches { Latches }
 
 pub type Obstacle = shut_gate | queue | fence
@@ -45,13 +46,13 @@ pub data Surroundings {
   latches: read Latches,
   flock: [Sheep],
   hand: Vec,
-  flight_zone: F64,
+  job: Job,
   seconds: F64,
 }
 
 // How hard the hand presses on her, from 0 at the edge of her flight zone to 1 on top of her.
 pub fn Sheep.pressure(self, around: Surroundings) -> F64 {
-  ramp(distance(@at, around.hand), around.flight_zone, 0.0)
+  ramp(distance(@at, around.hand), around.job.flight_zone, 0.0)
 }
 
 pub fn Sheep.away_from_hand(self, around: Surroundings) -> Vec { direction(around.hand, @at) }
@@ -66,13 +67,15 @@ pub fn Sheep.has_ahead_of_shoulder(self, hand: Vec) -> Bool {
   (hand - shoulder(@at, @heading)).dot(@heading) > 0
 }
 
-// The urge to go on comes from the hand behind her, or from a sheep in front who's going. It fades
-// with time, and a little with each sheep that passes it back.
+// The urge to go on comes from the hand behind her, a sheep in front who's going, or a nose at her
+// tail. It fades with time, and a little with each sheep that passes it along.
 pub fn Sheep.urge_to_go(self, ahead: Vec, around: Surroundings) -> F64 {
   is_behind = ramp(@away_from_hand(around).dot(ahead), -0.3, 0.1)
   var urge = max(@urge - 0.13 * tick_seconds, ramp(@pressure(around), 0.0, 0.2) * is_behind)
   for other in around.flock {
-    if other.urge > urge and @is_led_by(other, ahead) { urge = max(urge, 0.86 * other.urge) }
+    if other.urge <= urge { continue }
+    if @is_led_by(other, ahead) { urge = max(urge, 0.86 * other.urge) }
+    if @is_nudged_by(other, ahead) { urge = max(urge, 0.95 * other.urge) }
   }
 
   urge
@@ -83,6 +86,11 @@ fn Sheep.is_led_by(self, other: Sheep, ahead: Vec) -> Bool {
     and distance(@at, other.at) < 2.6
     and direction(@at, other.at).dot(ahead) > 0.4
     and other.velocity.dot(ahead) > 0.3
+}
+
+fn Sheep.is_nudged_by(self, other: Sheep, ahead: Vec) -> Bool {
+  is_behind = direction(other.at, @at).dot(ahead) > 0.4
+  can_follow(other.pen, @pen) and distance(@at, other.at) < 1.25 and is_behind
 }
 
 table can_follow(from: Pen, into: Pen) -> Bool {

@@ -3,6 +3,7 @@ import vectors { vec2 }
 import ../rules/gates { Gate }
 import ../rules/yards { Animal }
 import ./ground { ticks_per_second, to_point }
+import ./old_hand
 import ./run { Run }
 import ./sheep { Trouble }
 
@@ -32,4 +33,13 @@ pub fn troubles_within(edit run: Run, seconds: Int) -> List<Trouble> {
   }
 
   seen
+}
+
+// Lets the old hand work for this long, or until the run is over.
+pub fn hand_over(edit run: Run, seconds: Int) {
+  for _ in 0..seconds * ticks_per_second {
+    if run.is_over() { return }
+    old_hand.work(edit run)
+    run.tick()
+  }
 }

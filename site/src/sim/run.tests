@@ -1,0 +1,80 @@
+import random
+import ../rules/gates { Gate }
+import ../rules/plan { Pen }
+import ./ground { direction }
+import ./staging { ewes_at, hand_over, open, play }
+
+// Says which moves the yards allow, without looking at their geometry.
+fn may_pass(from: Pen, to: Pen, yards: Yards) -> Bool {
+  match (from, to) {
+    (:holding, :forcing) => yards.notch(:yard) > 0
+    (:holding, :ewes) => yards.notch(:ewe_return) > 0
+    (:holding, :lambs) => yards.notch(:lamb_return) > 0
+    (:forcing, :race) => true
+    (:race, :ewes) => yards.notch(:sorting) < gates.last_notch
+    (:race, :lambs) => yards.notch(:sorting) > 0
+    else => from == to
+  }
+}
+
+// She charges at one sheep after another, and slams these gates on them.
+fn run_amok(edit run: Run, seed: u32, slammed: [Gate]) {
+  var rng = random.new(seed)
+  for _ in 0..60 * ticks_per_second {
+    if rng.chance(0.04) {
+      run.order = :walk_to(run.flock[rng.below(run.flock.size)].at - vec2(1.0, 0.0))
+    }
+
+    if rng.chance(0.03) { run.latches.toggle(slammed[rng.below(slammed.size)]) }
+    before = run.flock.map(it => it.pen)
+    run.tick()
+    for index, sheep in run.flock {
+      expect may_pass(before[index], sheep.pen, run.yards)
+        or may_pass(sheep.pen, before[index], run.yards)
+      expect 1 < sheep.at.x < 26 and 1 < sheep.at.y < 14
+      expect sheep.at == to_vec(run.yards.animals[index].spot)
+    }
+
+    frame = run.frame()
+    expect Pen.all.sum(pen => frame.count(pen)) == run.job.flock()
+  }
+}
+
+test "however roughly they're handled, sheep change pens only by an open gate" {
+  set_time_limit(120s)
+  var run = Run(each(Job.all))
+  run_amok(edit run, u32(each(0..15)), Gate.all)
+}
+
+test "rough handling leaves no sheep stuck where she can't be moved on" {
+  set_time_limit(120s)
+  var run = Run(each(Job.all))
+
+  // Seed 48 leaves a sheep of the hill mob holding the yard gate just short of wide open.
+  run_amok(edit run, u32(each(0, 1, 2, 3, 4, 5, 6, 7, 8, 9, 48)), [:yard, :race, :sorting])
+  hand_over(edit run, 180)
+  expect run.score().unsorted == 0
+}
+
+test "a ewe in the lamb pen can be brought round again, and then counts as right" {
+  var run = ewes_at([(22.0, 11.0)], hand: (25.0, 11.0))
+  expect run.score().wrong == 1
+  open(edit run, [:lamb_return])
+  while run.flock[0].at.x > 8 and run.seconds() < 60 {
+    at = run.flock[0].at
+    run.order = :walk_to(at + direction(vec2(7.0, 13.0), at) * 2.5)
+    run.tick()
+  }
+
+  run.latches.toggle(:lamb_return)
+  hand_over(edit run, 60)
+  expect run.score().right == 1 and run.score().wrong == 0 and run.score().is_calm()
+}
+
+test "a run that's left alone ends after twenty minutes" {
+  var run = ewes_at([(5.0, 7.0)])
+  play(edit run, 20 * 60 - 1)
+  expect not run.is_over()
+  play(edit run, 1)
+  expect run.is_over() and run.score().unsorted == 1
+}
