@@ -9,7 +9,7 @@ const company_range = 5.0
 
 pub fn instinct(sheep: Sheep, around: Surroundings) -> Vec {
   idling = keep_company(sheep, around) + amble(sheep, around)
-  flee(sheep, around) + dodge_gates(sheep, around) + idling * (1 - sheep.urge)
+  flee(sheep, around) + idling * (1 - sheep.urge)
 }
 
 fn flee(sheep: Sheep, around: Surroundings) -> Vec {
@@ -33,14 +33,14 @@ fn keep_company(sheep: Sheep, around: Surroundings) -> Vec {
 }
 
 // She steps away from a big gate that's swinging, and out toward its tip, so it doesn't pin her.
-fn dodge_gates(sheep: Sheep, around: Surroundings) -> Vec {
+pub fn dodge_gates(sheep: Sheep, around: Surroundings) -> Vec {
   var dodge = still
   for gate in [Gate.yard, Gate.ewe_return, Gate.lamb_return] {
     if not around.latches.is_swinging(gate, around.yards) { continue }
     leaf = around.yards.leaf(gate)
     nearest = nearest_on(leaf, sheep.at)
     way = direction(nearest, sheep.at) + direction(to_vec(leaf.from), to_vec(leaf.to))
-    dodge += way * (1.3 * ramp(distance(nearest, sheep.at), 1.0, 0.5))
+    dodge += way * (1.3 * ramp(distance(nearest, sheep.at), 1.2, 0.6))
   }
 
   dodge

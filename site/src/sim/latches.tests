@@ -19,3 +19,10 @@ test "sheep make way for a gate that's opened against them" {
   play(edit run, 8)
   expect run.yards.notch(:yard) == last_notch
 }
+
+test "sheep who are driven behind an opening gate get out, and let it fold back" {
+  var run = ewes_at([(8.6, 5.2), (8.6, 4.3), (8.6, 3.4), (7.8, 3.8)], hand: (8.3, 1.2))
+  run.latches.toggle(:yard)
+  play(edit run, 8)
+  expect run.yards.notch(:yard) == last_notch
+}

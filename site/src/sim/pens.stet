@@ -41,6 +41,10 @@ fn WayOut.heading_from(self, at: Vec) -> Vec {
 }
 
 pub fn decide(sheep: Sheep, around: Surroundings) -> Intent {
+  // A swinging gate comes before anything else, or she could be driven into the pocket behind it.
+  dodge = flocking.dodge_gates(sheep, around)
+  if dodge.length() > 0.3 { return Intent { wish: dodge } }
+
   way = way_out(sheep.pen)
   ahead = way.heading_from(sheep.at)
   range = distance(sheep.at, way.mouth)

@@ -50,8 +50,10 @@ test "rough handling leaves no sheep stuck where she can't be moved on" {
   set_time_limit(120s)
   var run = Run(each(Job.all))
 
-  // Seed 48 leaves a sheep of the hill mob holding the yard gate just short of wide open.
-  run_amok(edit run, u32(each(0, 1, 2, 3, 4, 5, 6, 7, 8, 9, 48)), [:yard, :race, :sorting])
+  // The last four seeds once left sheep trapped behind the yard gate.
+  run_amok(edit run, u32(each(0, 1, 2, 3, 4, 5, 6, 7, 8, 9, 36, 47, 48, 52)), [
+    :yard, :race, :sorting,
+  ])
   hand_over(edit run, 180)
   expect run.score().unsorted == 0
 }
