@@ -4,8 +4,33 @@
 
 :root {
   --font-heading: "Iowan Old Style", "Palatino Linotype", Palatino, Charter, Georgia, serif;
-  --ewe: #c8500e;
+  --ewe: #bd4a0b;
   --lamb: #1f6fc0;
+  --alarm: #c23025;
+  --paper: light-dark(#fffaf0, #2a251e);
+  --edge: light-dark(#e2d5bb, #463e32);
 }
 
-body { background: light-dark(#f5eddc, #1e1a15) }
+html, body { background: light-dark(#f5eddc, #1e1a15) }
+
+.yards { display: block; width: 100%; border-radius: 12px; user-select: none }
+
+.panel {
+  display: flex;
+  flex-direction: column;
+  gap: 0.85rem;
+  padding: 1rem;
+  border: 1px solid var(--edge);
+  border-radius: 12px;
+  background: var(--paper);
+}
+.panel > * { margin: 0 }
+h2 { font: 700 1.35rem var(--font-heading) }
+
+.actions { display: flex; flex-wrap: wrap; gap: 0.5rem; margin-top: auto }
+.actions button { flex: auto }
+
+.figures { display: flex; justify-content: space-between; gap: 0.5rem }
+.figures div { display: block }
+.figures dt { color: var(--muted-foreground); font-size: 0.8rem }
+.figures dd { margin: 0; font: 700 1.45rem var(--font-heading); font-variant-numeric: tabular-nums }

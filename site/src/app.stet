@@ -1,12 +1,22 @@
-import ./scene/scene { Scene }
-import ./scene/units { picture_height, picture_width }
+import ./panels/briefing { Briefing }
+import ./panels/gate_bar { GateBar }
+import ./panels/progress { Progress }
+import ./scene/board { Board }
+import ./state/keys
 import ./state/session
 
 view Page() {
-  <main>
-    <h1>"Working the Sheep Yards"</h1>
-    <svg viewBox="0 0 {picture_width} {picture_height}" role="img" aria-label="The yards">
-      <Scene frame={session.frame} flight_zone={session.run.job.flight_zone}/>
-    </svg>
+  <main on.keydown={keys.press(event)} on.keyup={keys.release(event)}>
+    <header>
+      <h1>"Working the Sheep Yards"</h1>
+      <p class="muted wide-only">"It’s all in where you stand, and when you step back."</p>
+    </header>
+    <div class="stage">
+      <Board/>
+      <GateBar/>
+    </div>
+    <aside class="panel">
+      if session.phase == :ready { <Briefing/> } else { <Progress/> }
+    </aside>
   </main>
 }

@@ -1,7 +1,96 @@
-import test_tabs { css, open_tab }
+import test_tabs { css, wait }
+import ./driving { figures, open_yards, pen_counts, place_of }
 
-test "the flock is drawn and counted in the holding yard" with test_tabs {
-  tab = open_tab("/")
+with test_tabs
+
+test "each job's flock is drawn, and counted in the holding yard" {
+  tab = open_yards()
   expect tab.count(css(".sheep.ewe")) == 5 and tab.count(css(".sheep.lamb")) == 4
-  expect tab.texts(css(".pen-count")) == ["9", "0", "0", "0", "0"]
+  expect pen_counts(tab) == ["9", "0", "0", "0", "0"]
+  tab.click("Weaning day")
+  expect tab.texts(css(".mob li")) == ["9 ewes", "8 lambs"]
+  expect tab.count(css(".sheep.ewe")) == 9 and tab.count(css(".sheep.lamb")) == 8
+  expect pen_counts(tab) == ["17", "0", "0", "0", "0"]
+}
+
+test "the clock waits for her first move, and stops for a pause" {
+  tab = open_yards()
+  wait(30s)
+  tab.press("1")
+  wait(3.5s)
+  expect figures(tab) == ["0 of 9", "0", "0:03"]
+  tab.press("p")
+  wait(30s)
+  expect tab.is_disabled("Race gate")
+  tab.press("2")
+  tab.click("Carry on")
+  wait(1s)
+  expect figures(tab)[2] == "0:04"
+  expect tab.attribute("Race gate", "aria-pressed") == "false"
+}
+
+test "gates are worked by their keys and their buttons" {
+  tab = open_yards()
+  tab.click("Race gate")
+  tab.press("4")
+  tab.press("space")
+  wait(2s)
+  expect tab.texts(css(".gate strong")) == ["Shut", "Open", "Shut", "Open", "To the lamb pen"]
+
+  // The tip is on the race's north rail, which shuts off the ewe pen.
+  expect tab.attribute(css("[data-gate=sorting] .leaf-bar"), "d") == "M2170 750L2050 705"
+}
+
+test "holding Space swings the gate once" {
+  tab = open_yards()
+  tab.click("Start work")
+  tab.key_down("space")
+  tab.key_repeat("space")
+  tab.key_up("space")
+  expect tab.is_visible("To the lamb pen")
+}
+
+test "she walks while a key is held, even if it's let go during a pause" {
+  tab = open_yards()
+  key = each("right", "d")
+  tab.key_down(key)
+  wait(1s)
+  tab.press("p")
+  tab.key_up(key)
+  tab.press("p")
+  wait(1s)
+  (x, y) = place_of(tab, ".hand")
+  expect 330 < x < 440 and y == 200
+  wait(2s)
+  expect place_of(tab, ".hand") == (x, y)
+}
+
+test "she follows a drag, and not a pointer that has been let go" {
+  tab = open_yards()
+  tab.point_at(css(".yards"), 300, 200)
+  tab.pointer_down()
+  tab.point_at(css(".yards"), 600, 250)
+  tab.pointer_up()
+  tab.point_at(css(".yards"), 1500, 300)
+  wait(3s)
+  (x, y) = place_of(tab, ".hand")
+  expect x.is_near(600, 4) and y.is_near(250, 4)
+}
+
+test "a gate's tag or a right click works a gate, and doesn't move her" {
+  tab = open_yards()
+  tab.click(css(".latch[data-gate=yard]"))
+  tab.right_click(css(".yards"))
+  wait(1s)
+  expect tab.texts(css(".gate strong")) == ["Open", "Shut", "Shut", "Shut", "To the lamb pen"]
+  expect place_of(tab, ".hand") == (180.0, 200.0)
+}
+
+test "the old hand sorts the flock, and takes no orders" {
+  tab = open_yards()
+  tab.click("Watch the old hand")
+  tab.press("3")
+  expect tab.attribute("Ewe return", "aria-pressed") == "false"
+  wait(45s)
+  expect pen_counts(tab) == ["0", "0", "0", "5", "4"]
 }

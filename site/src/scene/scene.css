@@ -3,6 +3,7 @@
 .sign.lambs { fill: #174c7c }
 .pen-name { font-size: 40px; letter-spacing: 2px }
 .pen-count { font-size: 92px; opacity: 0.8 }
+.race .pen-count { font-size: 60px }
 
 .zone { fill: #fff; fill-opacity: 0.1; stroke: #fff; stroke-opacity: 0.7; stroke-width: 4; stroke-dasharray: 4 18; stroke-linecap: round }
 

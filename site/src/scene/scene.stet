@@ -21,7 +21,7 @@ pub view Scene(frame: Frame, flight_zone: F64) {
 table sign_place(pen: Pen) -> (Int, Int) {
   :holding => (520, 190)
   :forcing => (1130, 720)
-  :race    => (1650, 560)
+  :race    => (1620, 670)
   :ewes    => (1650, 190)
   :lambs   => (1650, 1250)
 }
@@ -31,7 +31,11 @@ view PenSign(pen: Pen, count: Int) {
 
   <g class="sign {pen.name}" transform="translate({x} {y})">
     <text class="pen-name">{pen.title}</text>
-    <text class="pen-count" y="92">{count}</text>
+    if pen == :race {
+      <text class="pen-count" x="90">{count}</text>
+    } else {
+      <text class="pen-count" y="92">{count}</text>
+    }
   </g>
 }
 

@@ -4,7 +4,7 @@ path { stroke-linecap: round; stroke-linejoin: round }
 .dust { fill: #d3b283 }
 .trodden { fill: #b99366 }
 .ewe-ground { fill: #d9a877 }
-.lamb-ground { fill: #a9b893 }
+.lamb-ground { fill: #a5bbb0 }
 .pebbles { stroke: #6b4a26; stroke-width: 5; opacity: 0.16 }
 .tufts { fill: none; stroke: #66702f; stroke-width: 3; opacity: 0.32 }
 .hay { fill: #e9cd76; opacity: 0.75 }

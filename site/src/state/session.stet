@@ -1,9 +1,21 @@
 // The run that's in the yards now, and the clock that drives it.
+import ../rules/gates { Gate }
 import ../sim/frame { Frame }
 import ../sim/ground { tick_seconds }
+import ../sim/hand { Order }
+import ../sim/jobs { Job }
+import ../sim/old_hand
 import ../sim/run { Run }
 
+pub type Phase = ready | working | paused | finished
+
 pub var run = Run(:house)
+pub var phase = Phase.ready
+
+// The old hand has the controls, and the player is only watching.
+pub var is_watching = false
+
+pub live takes_orders = @phase is :ready | :working and not @is_watching
 
 // The picture trails the run by up to a tick, so that it can move smoothly between two of them.
 var previous = Run(:house).frame()
@@ -12,7 +24,49 @@ var part_of_tick = 0.0
 live latest = @run.frame()
 pub live frame: Frame = @previous.toward(@latest, @part_of_tick)
 
+pub fn prepare(job: Job) {
+  @run = Run(job)
+  @previous = @run.frame()
+  @phase = :ready
+  @is_watching = false
+}
+
+pub fn start() {
+  if @phase is :ready | :paused { @phase = :working }
+}
+
+pub fn watch() {
+  prepare(@run.job)
+  @is_watching = true
+  start()
+}
+
+pub fn pause() {
+  if @phase == :working { @phase = :paused }
+}
+
+pub fn finish() {
+  if @phase is :working | :paused { @phase = :finished }
+}
+
+// Her first move starts the clock.
+pub fn walk(order: Order) {
+  if not @takes_orders { return }
+  start()
+  @run.order = order
+}
+
+pub fn stand() { @run.order = :stand }
+
+pub fn toggle(gate: Gate) {
+  if not @takes_orders { return }
+  start()
+  @run.latches.toggle(gate)
+}
+
 task keep_time {
+  run while @phase == :working
+
   var last = await Window.next_frame()
   loop {
     now = await Window.next_frame()
@@ -27,7 +81,13 @@ fn advance(seconds: F64) {
   @part_of_tick += seconds / tick_seconds
   while @part_of_tick >= 1 {
     @part_of_tick -= 1
-    @previous = @run.frame()
-    @run.tick()
+    if @phase == :working { tick() }
   }
+}
+
+fn tick() {
+  @previous = @run.frame()
+  if @is_watching { old_hand.work(edit @run) }
+  @run.tick()
+  if @run.is_over() { finish() }
 }

@@ -1,0 +1,22 @@
+/* The page is only as wide as lets the yards and their buttons fit the window's height. */
+main {
+  display: grid;
+  grid-template-columns: minmax(0, 1fr) 21rem;
+  align-content: start;
+  gap: 0.9rem;
+  max-width: max(60rem, (100dvh - 11rem) * 1.8 + 24rem);
+  margin-inline: auto;
+  padding: 0.9rem 1rem 3rem;
+  outline: none;
+}
+
+header { display: flex; grid-column: 1 / -1; align-items: baseline; gap: 1rem }
+header > * { margin: 0 }
+header p { font: italic 1.05rem var(--font-heading) }
+h1 { font-size: clamp(1.25rem, 4vw, 1.9rem) }
+
+.stage { position: relative; display: grid; align-content: start; gap: 0.6rem }
+
+@media (width < 64rem) {
+  main { grid-template-columns: minmax(0, 1fr); gap: 0.5rem; padding: 0.5rem 0.5rem 2rem }
+}

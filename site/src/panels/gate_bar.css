@@ -1,0 +1,46 @@
+.gate-bar { display: grid; grid-template-columns: repeat(4, 1fr) 2.5fr; gap: 0.5rem }
+
+.gate {
+  position: relative;
+  display: grid;
+  justify-content: stretch;
+  gap: 0.1rem;
+  padding: 0.7rem 0.75rem;
+  border: 1px solid var(--edge);
+  border-radius: 10px;
+  background: var(--paper);
+  text-align: start;
+  touch-action: manipulation;
+}
+.gate > span { display: flex; align-items: center; gap: 0.4rem; font-size: 0.82rem; white-space: nowrap }
+.gate strong { font: 700 1.2rem var(--font-heading) }
+.gate :global(kbd) { color: inherit }
+.gate[aria-pressed="true"] { border-color: transparent; background: #17605a; color: #fff }
+.gate:disabled { opacity: 0.8 }
+.gate:enabled:hover { filter: brightness(1.06) }
+
+.sorting { border-color: transparent; color: #fff; transition: background 0.15s }
+.for-ewe { background: var(--ewe) }
+.for-lamb { background: var(--lamb) }
+
+.gate > .next {
+  position: absolute;
+  inset: 0.3rem 0.3rem 0.3rem auto;
+  flex-direction: column;
+  justify-content: center;
+  gap: 0;
+  width: 5.6rem;
+  border-radius: 7px;
+  background: #0004;
+  font-weight: 600;
+}
+.gate > .wrong-way { background: #ffd23e; color: #30230a }
+.next svg { width: 3.6rem; height: auto }
+
+@media (width < 44rem) {
+  .gate-bar { grid-template-columns: repeat(4, 1fr); gap: 0.3rem }
+  .gate { padding: 0.35rem 0.4rem }
+  .gate > span { font-size: 0.75rem }
+  .gate :global(kbd) { display: none }
+  .sorting { grid-area: 1 / 1 / 2 / -1; padding: 0.7rem }
+}

@@ -1,0 +1,54 @@
+// A button for each gate, which says how it's set.
+import widgets/shortcuts { KeyCaps }
+import ../rules/gates { Gate }
+import ../scene/figures { SheepBody }
+import ../state/keys { gate_key }
+import ../state/session
+
+pub view GateBar() {
+  <div class="gate-bar" role="group" aria-label="Gates">
+    for gate in [Gate.yard, Gate.race, Gate.ewe_return, Gate.lamb_return] {
+      <GateButton gate={gate}/>
+    }
+    <SortingButton/>
+  </div>
+}
+
+view GateButton(gate: Gate) {
+  live is_open = session.run.latches.is_open(gate)
+
+  <button
+    class="plain gate"
+    aria-label={gate.title}
+    aria-pressed={@is_open}
+    disabled={not session.takes_orders}
+    on.click={session.toggle(gate)}
+  >
+    <span>{gate.title}<KeyCaps keys={gate_key(gate)}/></span>
+    <strong>
+      if @is_open { "Open" } else { "Shut" }
+    </strong>
+  </button>
+}
+
+view SortingButton() {
+  live kind = session.run.latches.sorting_for()
+  live next = session.run.lined_up().first()?.kind
+
+  <button
+    class="plain gate sorting for-{@kind.name}"
+    aria-label="Sorting gate"
+    aria-describedby="sorting-to"
+    disabled={not session.takes_orders}
+    on.click={session.toggle(:sorting)}
+  >
+    <span>"Sorting gate"<KeyCaps keys={gate_key(:sorting)}/></span>
+    <strong id="sorting-to">"To the {@kind.name} pen"</strong>
+    if @next is some(next) {
+      <span class="next" class.wrong-way={next != @kind}>
+        <svg viewBox="-66 -42 142 84" aria-hidden="true"><SheepBody kind={next}/></svg>
+        "Next: {next.name}"
+      </span>
+    }
+  </button>
+}

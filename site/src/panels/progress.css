@@ -1,0 +1,10 @@
+.stress { --level: #4d9a5f }
+.stress.rising { --level: #e0a020 }
+.stress.over { --level: var(--alarm) }
+.stress p { display: flex; justify-content: space-between; margin: 0 0 0.4rem; font-variant-numeric: tabular-nums }
+
+.track { position: relative; height: 1.1rem; overflow: hidden; border-radius: 6px; background: var(--edge) }
+.track div { position: absolute; inset-block: 0 }
+.peak { background: #8886 }
+.level { background: var(--level) }
+.limit { right: 0; border-left: 2px solid var(--alarm); background: repeating-linear-gradient(135deg, #c2302533 0 4px, transparent 4px 8px) }

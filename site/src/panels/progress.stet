@@ -1,0 +1,52 @@
+// How the run is going, while she works.
+import icons { Icon }
+import ../rules/scoring { stress_limit }
+import ../rules/stress { Gauge }
+import ../state/session
+import ./words { clock }
+
+pub view Progress() {
+  live score = session.run.score()
+
+  <h2 class="wide-only">{session.run.job.title}</h2>
+  <StressMeter gauge={session.run.stress}/>
+  <dl class="figures">
+    <div><dt>"Right pen"</dt><dd>"{@score.right} of {@score.flock()}"</dd></div>
+    <div><dt>"Wrong pen"</dt><dd class.danger={@score.wrong > 0}>{@score.wrong}</dd></div>
+    <div><dt>"Time"</dt><dd>{clock(@score.seconds)}</dd></div>
+  </dl>
+  <div class="actions">
+    if session.phase == :paused {
+      <button class="primary" on.click={session.start()}>
+        <Icon name={icons.play}/>"Carry on"
+      </button>
+    } else {
+      <button on.click={session.pause()}><Icon name={icons.pause}/>"Pause"</button>
+    }
+    if session.is_watching {
+      <button on.click={session.prepare(session.run.job)}>"My turn"</button>
+    } else {
+      <button on.click={session.finish()}><Icon name={icons.flag}/>"Finish and count"</button>
+    }
+  </div>
+}
+
+view StressMeter(gauge: Gauge) {
+  <div
+    class="stress"
+    class.rising={gauge.now > stress_limit / 2}
+    class.over={gauge.now > stress_limit}
+  >
+    <p>
+      <b>"Stress {gauge.now}%"</b>
+      <span class.danger={gauge.peak > stress_limit}>
+        "Peak {gauge.peak}%, limit {stress_limit}%"
+      </span>
+    </p>
+    <div class="track" role="meter" aria-label="Stress" aria-valuenow={gauge.now}>
+      <div class="peak" style.width="{gauge.peak}%"></div>
+      <div class="level" style.width="{gauge.now}%"></div>
+      <div class="limit" style.left="{stress_limit}%"></div>
+    </div>
+  </div>
+}
