@@ -17,6 +17,18 @@ h1 { font-size: clamp(1.25rem, 4vw, 1.9rem) }
 
 .stage { position: relative; display: grid; align-content: start; gap: 0.6rem }
 
+.paused {
+  position: absolute;
+  top: 22%;
+  left: 50%;
+  translate: -50%;
+  padding: 0.4rem 1.6rem;
+  border-radius: 12px;
+  background: #2a251edd;
+  color: #fff;
+  font: 700 2rem var(--font-heading);
+}
+
 @media (width < 64rem) {
   main { grid-template-columns: minmax(0, 1fr); gap: 0.5rem; padding: 0.5rem 0.5rem 2rem }
 }

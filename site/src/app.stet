@@ -13,6 +13,7 @@ view Page() {
     </header>
     <div class="stage">
       <Board/>
+      if session.phase == :paused { <p class="paused">"Paused"</p> }
       <GateBar/>
     </div>
     <aside class="panel">

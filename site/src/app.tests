@@ -1,5 +1,5 @@
 import test_tabs { css, wait }
-import ./driving { figures, open_yards, pen_counts, place_of }
+import ./driving { charge_the_flock, figures, open_yards, pen_counts, place_of }
 
 with test_tabs
 
@@ -93,4 +93,14 @@ test "the old hand sorts the flock, and takes no orders" {
   expect tab.attribute("Ewe return", "aria-pressed") == "false"
   wait(45s)
   expect pen_counts(tab) == ["0", "0", "0", "5", "4"]
+}
+
+test "the boss, the meter and the sheep all show a jam" {
+  tab = open_yards()
+  tab.click("Start work")
+  expect tab.has_text(css(".boss"), "Open the yard gate") and tab.count(css(".bubble.alarmed")) == 0
+  charge_the_flock(tab)
+  expect tab.has_text(css(".boss"), "Step back!") and tab.count(css(".bubble.alarmed")) > 0
+  wait(15s)
+  expect tab.is_visible("Stress 100%") and tab.is_visible("Peak 100%, limit 70%")
 }

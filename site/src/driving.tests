@@ -1,5 +1,5 @@
 // Helpers for page tests.
-import test_tabs { BrowserTab, css, open_tab }
+import test_tabs { BrowserTab, css, open_tab, wait }
 
 // A low frame rate makes a long run quick to play. The run still ticks twenty times a second.
 pub fn open_yards() -> BrowserTab {
@@ -19,3 +19,19 @@ pub fn place_of(tab: BrowserTab, selector: Str) -> (F64, F64) {
 pub fn figures(tab: BrowserTab) -> List<Text> { tab.texts(css(".figures dd")) }
 
 pub fn pen_counts(tab: BrowserTab) -> List<Text> { tab.texts(css(".pen-count")) }
+
+pub fn hold(tab: BrowserTab, key: Str, time: Duration) {
+  tab.key_down(key)
+  wait(time)
+  tab.key_up(key)
+}
+
+// She runs the house mob into the forcing pen with the race gate shut, and stands over them.
+pub fn charge_the_flock(tab: BrowserTab) {
+  tab.press("1")
+  hold(tab, "down", 2.5s)
+  hold(tab, "right", 1s)
+  wait(4s)
+  hold(tab, "right", 2.5s)
+  wait(3s)
+}

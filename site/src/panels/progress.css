@@ -8,3 +8,10 @@
 .peak { background: #8886 }
 .level { background: var(--level) }
 .limit { right: 0; border-left: 2px solid var(--alarm); background: repeating-linear-gradient(135deg, #c2302533 0 4px, transparent 4px 8px) }
+
+.boss { min-height: 7.5rem; padding: 0.7rem 0.9rem; border-radius: 12px 12px 12px 2px; background: light-dark(#f3e6c8, #3a3226) }
+.boss small { color: var(--muted-foreground) }
+.boss p { margin: 0.2rem 0 0; font: italic 1.15rem/1.3 var(--font-heading) }
+
+.hints { display: grid; gap: 0.45rem; padding: 0; color: var(--muted-foreground); list-style: none }
+.hints li { margin: 0 }

@@ -15,6 +15,21 @@ pub view Progress() {
     <div><dt>"Wrong pen"</dt><dd class.danger={@score.wrong > 0}>{@score.wrong}</dd></div>
     <div><dt>"Time"</dt><dd>{clock(@score.seconds)}</dd></div>
   </dl>
+  <div class="boss">
+    <small>"The boss, from the rail"</small>
+    <p role="status">{session.boss_says.words}</p>
+  </div>
+  if session.is_watching {
+    <p class="muted">"Watch how little of the old hand’s circle ever touches the mob."</p>
+  } else {
+    <ul class="hints wide-only">
+      <li>
+        <b>"Walk"</b>" by pressing the ground, or with the arrows or WASD. You can climb fences."
+      </li>
+      <li><b>"Swing the sorting gate"</b>" with Space, or a right click."</li>
+      <li><b>"Too quick?"</b>" Shut the race gate and step back. P pauses."</li>
+    </ul>
+  }
   <div class="actions">
     if session.phase == :paused {
       <button class="primary" on.click={session.start()}>

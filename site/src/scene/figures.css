@@ -16,3 +16,9 @@ path { stroke-linecap: round; stroke-linejoin: round }
 .plait { fill: none; stroke: #8a3d16; stroke-width: 10 }
 .brim { fill: #6a4524; stroke: #35200d; stroke-width: 3 }
 .crown { fill: #8a5f35; stroke: #f0d9a4; stroke-width: 4 }
+
+.fright { fill: #e5261a }
+.bubble circle { fill: #fffaf0; stroke: #30363a; stroke-width: 3 }
+.bubble text { fill: #30363a; font-size: 38px; font-weight: 800; text-anchor: middle }
+.bubble.alarmed circle { fill: var(--alarm); stroke: #fff }
+.bubble.alarmed text { fill: #fff }

@@ -3,6 +3,7 @@ import math { tau }
 import ../rules/yards { Kind }
 import ../sim/frame { Figure }
 import ../sim/hand { Hand }
+import ../sim/sheep { Trouble }
 import ./units { cm, degrees }
 
 // An oval with a scalloped edge.
@@ -20,7 +21,29 @@ pub view SheepFigure(figure: Figure) {
     data-tag={figure.tag}
     transform="translate({cm(figure.at.x)} {cm(figure.at.y)})"
   >
+    if figure.fright > 0.05 {
+      <circle class="fright" r="68" opacity={(0.6 * figure.fright).round_to(2)}/>
+    }
     <g transform="rotate({degrees(figure.heading)})"><SheepBody kind={figure.kind}/></g>
+  </g>
+}
+
+table mark(trouble: Trouble) -> Str {
+  :balk     => "?"
+  :turnback => "«"
+  :jam(_)   => "!"
+}
+
+pub view Bubble(figure: Figure) {
+  trouble = figure.trouble else return
+
+  <g
+    class="bubble"
+    class.alarmed={trouble != :balk}
+    transform="translate({cm(figure.at.x + 0.2)} {cm(figure.at.y - 0.5)})"
+  >
+    <circle r="25"/>
+    <text y="13">{mark(trouble)}</text>
   </g>
 }
 

@@ -3,7 +3,7 @@
 .sign.lambs { fill: #174c7c }
 .pen-name { font-size: 40px; letter-spacing: 2px }
 .pen-count { font-size: 92px; opacity: 0.8 }
-.race .pen-count { font-size: 60px }
+:is(.forcing, .race) .pen-count { font-size: 60px }
 
 .zone { fill: #fff; fill-opacity: 0.1; stroke: #fff; stroke-opacity: 0.7; stroke-width: 4; stroke-dasharray: 4 18; stroke-linecap: round }
 
@@ -12,3 +12,6 @@
 .leaf-edge { stroke: #30363a; stroke-width: 16 }
 .leaf-bar { stroke: var(--paint); stroke-width: 9 }
 .hinge { fill: var(--paint); stroke: #30363a; stroke-width: 5 }
+
+.arrow { fill: none; stroke: var(--ewe); stroke-width: 18; stroke-linecap: round; stroke-linejoin: round; opacity: 0.75 }
+.arrow.to-lambs { stroke: var(--lamb) }

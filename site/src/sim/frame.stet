@@ -4,9 +4,9 @@ import ../rules/plan { Pen }
 import ../rules/yards { Kind, Yards, count_in }
 import ./ground { Vec, to_vec }
 import ./hand { Hand }
-import ./sheep { Sheep }
+import ./sheep { Sheep, Trouble }
 
-pub data Figure { key tag: Int, kind: Kind, at: Vec, heading: Vec }
+pub data Figure { key tag: Int, kind: Kind, at: Vec, heading: Vec, fright: F64, trouble: Trouble? }
 
 pub type Frame {
   pub readonly figures: List<Figure>,
@@ -17,7 +17,14 @@ pub type Frame {
 
 pub fn Frame.new(yards: Yards, flock: [Sheep], hand: Hand) -> Frame {
   Frame {
-    figures: flock.map(it => Figure { tag: it.tag, kind: it.kind, at: it.at, heading: it.heading }),
+    figures: flock.map(it => Figure {
+      tag: it.tag,
+      kind: it.kind,
+      at: it.at,
+      heading: it.heading,
+      fright: it.fright,
+      trouble: it.trouble,
+    }),
     hand,
     tips: Gate.all.map(gate => to_vec(yards.leaf(gate).to)),
     counts: Pen.all.map(pen => count_in(yards.animals, pen)),

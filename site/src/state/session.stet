@@ -1,7 +1,8 @@
 // The run that's in the yards now, and the clock that drives it.
 import ../rules/gates { Gate }
+import ../sim/advice { Advice, advise }
 import ../sim/frame { Frame }
-import ../sim/ground { tick_seconds }
+import ../sim/ground { tick_seconds, ticks_per_second }
 import ../sim/hand { Order }
 import ../sim/jobs { Job }
 import ../sim/old_hand
@@ -14,6 +15,9 @@ pub var phase = Phase.ready
 
 // The old hand has the controls, and the player is only watching.
 pub var is_watching = false
+
+pub var boss_says = Advice.open_yard_gate
+var said_at_tick = 0
 
 pub live takes_orders = @phase is :ready | :working and not @is_watching
 
@@ -29,6 +33,7 @@ pub fn prepare(job: Job) {
   @previous = @run.frame()
   @phase = :ready
   @is_watching = false
+  (@boss_says, @said_at_tick) = (advise(@run), 0)
 }
 
 pub fn start() {
@@ -89,5 +94,15 @@ fn tick() {
   @previous = @run.frame()
   if @is_watching { old_hand.work(edit @run) }
   @run.tick()
+  hear_the_boss()
   if @run.is_over() { finish() }
+}
+
+// Advice stays up long enough to be read, unless there's something more pressing to say.
+fn hear_the_boss() {
+  next = advise(@run)
+  is_read = @run.ticks - @said_at_tick >= 2 * ticks_per_second
+  if Int(next) < Int(@boss_says) or (is_read and next != @boss_says) {
+    (@boss_says, @said_at_tick) = (next, @run.ticks)
+  }
 }
