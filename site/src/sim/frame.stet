@@ -1,31 +1,43 @@
 // All that's needed to draw one moment of a run.
 import ../rules/gates { Gate }
 import ../rules/plan { Pen }
+import ../rules/scoring { Percent }
 import ../rules/yards { Kind, Yards, count_in }
 import ./ground { Vec, to_vec }
 import ./hand { Hand }
 import ./sheep { Sheep, Trouble }
 
-pub data Figure { key tag: Int, kind: Kind, at: Vec, heading: Vec, fright: F64, trouble: Trouble? }
+pub data Figure {
+  key tag: Int,
+  kind: Kind,
+  at: Vec,
+  pen: Pen,
+  heading: Vec,
+  fright: F64,
+  trouble: Trouble?,
+}
 
 pub type Frame {
   pub readonly figures: List<Figure>,
   pub readonly hand: Hand,
+  pub readonly stress: Percent,
   tips: List<Vec>,
   counts: List<Int>,
 }
 
-pub fn Frame.new(yards: Yards, flock: [Sheep], hand: Hand) -> Frame {
+pub fn Frame.new(yards: Yards, flock: [Sheep], hand: Hand, stress: Percent) -> Frame {
   Frame {
     figures: flock.map(it => Figure {
       tag: it.tag,
       kind: it.kind,
       at: it.at,
+      pen: it.pen,
       heading: it.heading,
       fright: it.fright,
       trouble: it.trouble,
     }),
     hand,
+    stress,
     tips: Gate.all.map(gate => to_vec(yards.leaf(gate).to)),
     counts: Pen.all.map(pen => count_in(yards.animals, pen)),
   }

@@ -64,7 +64,7 @@ pub fn Run.surroundings(self) -> Surroundings {
   }
 }
 
-pub fn Run.frame(self) -> Frame { Frame(@yards, @flock, @hand) }
+pub fn Run.frame(self) -> Frame { Frame(@yards, @flock, @hand, @stress.now) }
 
 pub fn Run.tick(edit self) {
   @latches.swing_gates(edit @yards)

@@ -1,0 +1,49 @@
+import vectors { vec2 }
+import ./run { Run }
+import ./sheep { shoulder }
+import ./staging { ewes_at, open }
+
+fn shoot(edit film: Film, edit run: Run, seconds: Int) {
+  for _ in 0..seconds * ticks_per_second {
+    run.tick()
+    film.record(run.frame())
+  }
+}
+
+test "a jam is one incident until she steps back, and another when she steps in again" {
+  var run = ewes_at([(18.0, 7.5), (16.9, 7.5)], hand: (16.5, 8.6))
+  var film = Film(run.frame())
+  shoot(edit film, edit run, 5)
+  [jam] = film.incidents else panic("there should be just one")
+  expect jam.trouble == :jam(:shut_gate) and jam.tags.size == 2
+  expect (jam.first_tick, jam.last_tick) == (24, 100)
+
+  for y in [13.0, 8.6] {
+    run.order = :walk_to(vec2(16.5, y))
+    shoot(edit film, edit run, 4)
+  }
+
+  expect film.incidents.map(it => it.first_tick / ticks_per_second) == [1, 11]
+  expect film.frames[film.tensest_tick()].stress == run.stress.peak
+  expect film.stress_outline(7).max() == Int(run.stress.peak) and film.stress_outline(7).size == 7
+}
+
+test "a turnback keeps the moment at which she stood ahead of the shoulder" {
+  var run = ewes_at([(17.0, 7.5)], hand: (18.0, 9.0))
+  open(edit run, [:race])
+  var film = Film(run.frame())
+  shoot(edit film, edit run, 3)
+  [turnback] = film.incidents else panic("there should be just one")
+  expect turnback.trouble == :turnback and turnback.hand == vec2(18.0, 9.0)
+  expect turnback.hand.x > shoulder(turnback.sheep.at, turnback.sheep.heading).x
+  expect film.frames[turnback.first_tick].figures == [turnback.sheep]
+}
+
+test "a replay moves smoothly between ticks" {
+  var run = ewes_at([], hand: (3.0, 7.0))
+  run.order = :walk_along(vec2(1.0, 0.0))
+  var film = Film(run.frame())
+  shoot(edit film, edit run, 1)
+  (position, x) = each((0.0, 3.0), (0.25, 3.0325), (10.0, 4.3), (20.0, 5.6))
+  expect film.at(position).hand.at.x.is_near(x, 0.0001)
+}
