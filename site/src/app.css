@@ -17,6 +17,9 @@ h1 { font-size: clamp(1.25rem, 4vw, 1.9rem) }
 
 .stage { position: relative; display: grid; align-content: start; gap: 0.6rem }
 
+.records { display: flex; flex-wrap: wrap; grid-column: 1 / -1; gap: inherit }
+.records > :global(section) { flex: 1 1 20rem; min-width: 0 }
+
 .paused {
   position: absolute;
   top: 22%;

@@ -1,7 +1,11 @@
 import ./panels/briefing { Briefing }
+import ./panels/debrief { Debrief }
 import ./panels/gate_bar { GateBar }
 import ./panels/progress { Progress }
+import ./panels/tally { Tally }
+import ./panels/timeline { Timeline }
 import ./scene/board { Board }
+import ./scene/replay_board { ReplayBoard }
 import ./state/keys
 import ./state/session
 
@@ -12,12 +16,24 @@ view Page() {
       <p class="muted wide-only">"It’s all in where you stand, and when you step back."</p>
     </header>
     <div class="stage">
-      <Board/>
+      if session.phase == :finished {
+        <ReplayBoard/>
+        <Timeline/>
+      } else {
+        <Board/>
+        <GateBar/>
+      }
       if session.phase == :paused { <p class="paused">"Paused"</p> }
-      <GateBar/>
     </div>
     <aside class="panel">
-      if session.phase == :ready { <Briefing/> } else { <Progress/> }
+      match session.phase {
+        :ready => <Briefing/>
+        :working | :paused => <Progress/>
+        :finished => <Debrief/>
+      }
     </aside>
+    <div class="records">
+      if session.phase == :finished { <Tally animals={session.run.yards.animals}/> }
+    </div>
   </main>
 }

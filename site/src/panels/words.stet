@@ -1,4 +1,7 @@
 // Figures as they're written on the page.
+import ../sim/ground { ticks_per_second }
+
+pub fn clock_at(tick: Int) -> Text { clock(tick / ticks_per_second) }
 
 pub fn clock(seconds: Int) -> Text { "{seconds / 60}:{(seconds % 60).zero_pad(2)}" }
 

@@ -22,3 +22,4 @@ path { stroke-linecap: round; stroke-linejoin: round }
 .bubble text { fill: #30363a; font-size: 38px; font-weight: 800; text-anchor: middle }
 .bubble.alarmed circle { fill: var(--alarm); stroke: #fff }
 .bubble.alarmed text { fill: #fff }
+.stray { fill: none; stroke: var(--alarm); stroke-width: 7; stroke-dasharray: 16 10 }

@@ -7,6 +7,7 @@ import ../sim/hand { Order }
 import ../sim/jobs { Job }
 import ../sim/old_hand
 import ../sim/run { Run }
+import ./replay
 
 pub type Phase = ready | working | paused | finished
 
@@ -31,6 +32,7 @@ pub live frame: Frame = @previous.toward(@latest, @part_of_tick)
 pub fn prepare(job: Job) {
   @run = Run(job)
   @previous = @run.frame()
+  replay.begin_film(@previous)
   @phase = :ready
   @is_watching = false
   (@boss_says, @said_at_tick) = (advise(@run), 0)
@@ -51,7 +53,9 @@ pub fn pause() {
 }
 
 pub fn finish() {
-  if @phase is :working | :paused { @phase = :finished }
+  if @phase is :ready | :finished { return }
+  @phase = :finished
+  replay.seek(@run.ticks)
 }
 
 // Her first move starts the clock.
@@ -94,6 +98,7 @@ fn tick() {
   @previous = @run.frame()
   if @is_watching { old_hand.work(edit @run) }
   @run.tick()
+  replay.record(@latest)
   hear_the_boss()
   if @run.is_over() { finish() }
 }

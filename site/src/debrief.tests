@@ -1,0 +1,61 @@
+import test_tabs { css, wait }
+import ./driving { charge_the_flock, figures, hold, open_yards, pen_counts, place_of }
+
+with test_tabs
+
+test "a clean run ends by itself, and its replay goes from the first pen to the last" {
+  tab = open_yards()
+  tab.click("Watch the old hand")
+  wait(45s)
+  expect tab.is_visible("Calm and clean") and figures(tab)[..2] == ["9 of 9", "0"]
+  expect tab.texts(css(".tally td")).join(",")
+    == "Holding yard,0,0,Forcing pen,0,0,Race,0,0,Ewe pen,5,0,Lamb pen,0,4"
+
+  tab.click("Play the replay")
+  expect pen_counts(tab) == ["9", "0", "0", "0", "0"]
+  wait(45s)
+  expect pen_counts(tab) == ["0", "0", "0", "5", "4"] and tab.is_visible("Play the replay")
+}
+
+test "lambs who are let into the ewe pen are counted as wrong" {
+  tab = open_yards()
+  tab.press("1")
+  tab.press("2")
+  hold(tab, "down", 2.5s)
+  for _ in 0..28 {
+    hold(tab, "right", 200ms)
+    wait(2.8s)
+  }
+
+  expect tab.has_text(css(".boss"), "stray in the wrong pen") and tab.count(css(".stray")) == 4
+  tab.click("Finish and count")
+  expect tab.is_visible("Calm, with strays") and figures(tab) == ["5 of 9", "4", "1:26"]
+  expect tab.texts(css(".tally td"))[9..].join(",") == "Ewe pen,5,4,Lamb pen,0,0"
+}
+
+test "a run that's finished before anything happens still has a debrief" {
+  tab = open_yards()
+  tab.click("Start work")
+  tab.click("Finish and count")
+  expect tab.is_visible("Calm, but unfinished") and figures(tab) == ["0 of 9", "0", "0:00"]
+  tab.click("Play the replay")
+  wait(1s)
+  tab.click("Back to the yards")
+  expect tab.is_visible("Start work")
+}
+
+test "the timeline shows the stress as it was, and scrubs to any moment" {
+  tab = open_yards()
+  charge_the_flock(tab)
+  wait(15s)
+  tab.click("Finish and count")
+  expect tab.is_visible("Too rough")
+  expect tab.texts(css(".readout > *")) == ["0:28", "Stress 100%"]
+  outline = tab.attribute(css(".stress-area"), "d") else ""
+  expect outline.starts_with("M0 100V100h1") and outline.ends_with("V0h1V100")
+
+  tab.type("Replay position", "60")
+  expect tab.texts(css(".readout > *")) == ["0:03", "Stress 0%"]
+  tab.type("Replay position", "0")
+  expect place_of(tab, ".hand") == (180.0, 200.0)
+}

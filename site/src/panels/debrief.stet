@@ -1,0 +1,45 @@
+// How the run went.
+import icons { Icon }
+import ../rules/scoring { Score, stress_limit }
+import ../state/replay
+import ../state/session
+import ./words { clock, clock_at }
+
+fn headline(score: Score) -> Str {
+  if not score.is_calm() { return "Too rough" }
+  if score.unsorted > 0 { return "Calm, but unfinished" }
+  if score.wrong > 0 { "Calm, with strays" } else { "Calm and clean" }
+}
+
+pub view Debrief() {
+  live score = session.run.score()
+  live tensest = replay.film.tensest_tick()
+
+  // The focus comes here, so that a last press of Space doesn't land on a button.
+  <h2 tabindex="-1" autofocus class.danger={not @score.is_calm()}>{headline(@score)}</h2>
+  <dl class="figures">
+    <div><dt>"Right pen"</dt><dd>"{@score.right} of {@score.flock()}"</dd></div>
+    <div><dt>"Wrong pen"</dt><dd>{@score.wrong}</dd></div>
+    <div><dt>"Time"</dt><dd>{clock(@score.seconds)}</dd></div>
+  </dl>
+  <p class="peak">
+    if @score.peak_stress == 0 {
+      "Not one of them was frightened."
+    } else {
+      "Stress peaked at "
+      <button class="link" on.click={replay.seek(@tensest)}>
+        "{@score.peak_stress}% at {clock_at(@tensest)}"
+      </button>
+      if @score.is_calm() {
+        ", within the limit."
+      } else {
+        ". That’s over {stress_limit}%, so any calm run beats this one."
+      }
+    }
+  </p>
+  <div class="actions">
+    <button class="primary" on.click={session.prepare(session.run.job)}>
+      <Icon name={icons.rotate_ccw}/>"Back to the yards"
+    </button>
+  </div>
+}

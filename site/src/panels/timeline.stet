@@ -1,0 +1,43 @@
+// The replay's controls, with a chart of the flock's stress to scrub along.
+import icons { Icon }
+import ../rules/scoring { stress_limit }
+import ../state/replay
+import ./words { clock_at }
+
+pub view Timeline() {
+  <div class="timeline">
+    <button
+      class="primary icon"
+      aria-label={if replay.is_playing { "Pause the replay" } else { "Play the replay" }}
+      on.click={replay.play_or_pause()}
+    >
+      <Icon name={if replay.is_playing { icons.pause } else { icons.play }}/>
+    </button>
+    <div class="chart">
+      <StressChart/>
+      <small style.bottom="{stress_limit}%">"Stress limit"</small>
+      <input
+        type="range"
+        aria-label="Replay position"
+        aria-valuetext={clock_at(replay.tick)}
+        min="0"
+        max={replay.film.last_tick()}
+        value={replay.tick}
+        on.input={replay.seek(value)}
+      />
+    </div>
+    <p class="readout">
+      <b>{clock_at(replay.tick)}</b><span>"Stress {replay.frame.stress}%"</span>
+    </p>
+  </div>
+}
+
+view StressChart() {
+  live levels = replay.film.stress_outline(300)
+  live steps = @levels.map(level => "V{100 - level}h1").join("")
+
+  <svg viewBox="0 0 {@levels.size} 100" preserveAspectRatio="none" aria-hidden="true">
+    <path class="stress-area" d="M0 100{@steps}V100"/>
+    <path class="stress-limit" d="M0 {100 - stress_limit}h{@levels.size}"/>
+  </svg>
+}

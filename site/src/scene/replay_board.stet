@@ -1,0 +1,16 @@
+// The yards as they were at some moment of a finished run.
+import ../state/replay
+import ../state/session
+import ./scene { Scene }
+import ./units { picture_height, picture_width }
+
+pub view ReplayBoard() {
+  <svg
+    class="yards"
+    viewBox="0 0 {picture_width} {picture_height}"
+    role="img"
+    aria-label="A replay of the yards"
+  >
+    <Scene frame={replay.frame} flight_zone={session.run.job.flight_zone}/>
+  </svg>
+}
