@@ -7,6 +7,7 @@
   --ewe: #bd4a0b;
   --lamb: #1f6fc0;
   --alarm: #c23025;
+  --turnback: #7b3fb0;
   --paper: light-dark(#fffaf0, #2a251e);
   --edge: light-dark(#e2d5bb, #463e32);
 }

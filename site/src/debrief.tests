@@ -59,3 +59,43 @@ test "the timeline shows the stress as it was, and scrubs to any moment" {
   tab.type("Replay position", "0")
   expect place_of(tab, ".hand") == (180.0, 200.0)
 }
+
+test "a jam is replayed up to the moment that she pressed them on a shut gate" {
+  tab = open_yards()
+  charge_the_flock(tab)
+  tab.click("Finish and count")
+  expect tab.texts(css(".incidents :is(time, b)")) == ["0:10", "Jam in the forcing pen"]
+  tab.click(css(".incidents button"))
+  expect tab.texts(css(".readout b")) == ["0:07"] and tab.count(css(".spotlight")) == 0
+  wait(10s)
+  expect tab.texts(css(".readout b")) == ["0:10"]
+  expect tab.attribute(css(".span"), "x") == tab.value("Replay position")
+  expect tab.has_text(css(".incidents p"), "with a shut gate ahead of her")
+  expect tab.has_text(css(".spotlight"), "with nowhere to go")
+  expect tab.attribute(css(".shut-gate"), "d") == "M1900 705L1900 795"
+
+  tab.click("Play the replay")
+  wait(2s)
+  expect tab.texts(css(".readout b")) == ["0:12"] and tab.count(css(".spotlight")) == 0
+}
+
+test "a turnback shows her ahead of the shoulder, and is gone from the next run" {
+  tab = open_yards()
+  driving.head_off_the_race(tab)
+  tab.click("Finish and count")
+  expect tab.texts(css(".incidents b")) == ["Turnback in the race"]
+  tab.click(css(".incidents button"))
+  wait(4s)
+  (hand, ewe) = (place_of(tab, ".hand"), place_of(tab, ".sheep[data-tag='9']"))
+  meters = (hand.0 - ewe.0).hypot(hand.1 - ewe.1) / 100
+  expect hand.0 > ewe.0 + 25
+  expect tab.attribute(css(".shoulder"), "transform") == "translate({ewe.0 + 25} {ewe.1}) rotate(0)"
+  expect tab.texts(css(".spotlight text")) == ["{meters.to_fixed(1)} m, ahead of her shoulder"]
+
+  tab.click(css(".incidents button"))
+  tab.click("Back to the yards")
+  tab.click("Start work")
+  wait(1s)
+  tab.click("Finish and count")
+  expect tab.is_visible("No jams and no turnbacks.") and tab.count(css(".spotlight")) == 0
+}

@@ -35,3 +35,20 @@ pub fn charge_the_flock(tab: BrowserTab) {
   hold(tab, "right", 2.5s)
   wait(3s)
 }
+
+// She fills the race against its shut gate, and then goes round to stand ahead of the leader.
+pub fn head_off_the_race(tab: BrowserTab) {
+  tab.press("1")
+  tab.press("2")
+  hold(tab, "down", 2.5s)
+  for _ in 0..3 {
+    hold(tab, "right", 1.05s)
+    wait(3s)
+  }
+
+  tab.press("2")
+  hold(tab, "down", 1.8s)
+  hold(tab, "right", 3.4s)
+  hold(tab, "up", 1.2s)
+  wait(3s)
+}

@@ -3,6 +3,7 @@ import icons { Icon }
 import ../rules/scoring { Score, stress_limit }
 import ../state/replay
 import ../state/session
+import ./incidents { Incidents }
 import ./words { clock, clock_at }
 
 fn headline(score: Score) -> Str {
@@ -37,6 +38,7 @@ pub view Debrief() {
       }
     }
   </p>
+  <Incidents/>
   <div class="actions">
     <button class="primary" on.click={session.prepare(session.run.job)}>
       <Icon name={icons.rotate_ccw}/>"Back to the yards"

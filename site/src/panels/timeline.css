@@ -16,3 +16,6 @@ input::-moz-range-thumb { width: 5px; height: 100%; border: 0; border-radius: 3p
 
 .readout { display: grid; width: 5rem; margin: 0; font-size: 0.8rem; font-variant-numeric: tabular-nums }
 .readout b { font: 700 1.3rem var(--font-heading) }
+
+.span { fill: var(--alarm) }
+.span.turnback { fill: var(--turnback) }

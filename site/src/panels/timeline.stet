@@ -15,6 +15,7 @@ pub view Timeline() {
     </button>
     <div class="chart">
       <StressChart/>
+      <IncidentSpans/>
       <small style.bottom="{stress_limit}%">"Stress limit"</small>
       <input
         type="range"
@@ -30,6 +31,25 @@ pub view Timeline() {
       <b>{clock_at(replay.tick)}</b><span>"Stress {replay.frame.stress}%"</span>
     </p>
   </div>
+}
+
+view IncidentSpans() {
+  live ticks = replay.film.frames.size
+
+  <svg viewBox="0 0 {@ticks} 100" preserveAspectRatio="none" aria-hidden="true">
+    for index, incident in replay.film.incidents key index {
+      is_turnback = incident.trouble == :turnback
+      width = max(incident.last_tick - incident.first_tick, @ticks / 150) + 1
+      <rect
+        class="span"
+        class.turnback={is_turnback}
+        x={incident.first_tick}
+        y={if is_turnback { 80 } else { 90 }}
+        width={width}
+        height="10"
+      />
+    }
+  </svg>
 }
 
 view StressChart() {

@@ -2,6 +2,7 @@
 import ../state/replay
 import ../state/session
 import ./scene { Scene }
+import ./spotlight { Spotlight }
 import ./units { picture_height, picture_width }
 
 pub view ReplayBoard() {
@@ -12,5 +13,6 @@ pub view ReplayBoard() {
     aria-label="A replay of the yards"
   >
     <Scene frame={replay.frame} flight_zone={session.run.job.flight_zone}/>
+    if replay.spotlit is some(incident) { <Spotlight incident={incident}/> }
   </svg>
 }

@@ -3,7 +3,7 @@ import ./frame { Figure, Frame }
 import ./ground { Vec, ticks_per_second }
 import ./sheep { Trouble }
 
-// Trouble that comes back to the same pen this soon is part of the same incident.
+// Trouble that comes back to the same pen or sheep this soon is part of the same incident.
 const lull_ticks = 2 * ticks_per_second
 
 pub data Incident {
@@ -37,7 +37,8 @@ pub fn Film.record(edit self, take frame: Frame) {
 
 fn note(edit incidents: List<Incident>, trouble: Trouble, sheep: Figure, hand: Vec, tick: Int) {
   ongoing = incidents.find_last_where(it => {
-    it.trouble == trouble and it.sheep.pen == sheep.pen and tick - it.last_tick <= lull_ticks
+    is_same_mob = it.sheep.pen == sheep.pen or it.tags.has(sheep.tag)
+    it.trouble == trouble and is_same_mob and tick - it.last_tick <= lull_ticks
   })
 
   if ongoing is some(index) {

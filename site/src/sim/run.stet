@@ -79,8 +79,14 @@ pub fn Run.tick(edit self) {
     pens.decide(it, around)
   })
 
-  @flock = List.filled_by(@flock.size, i => nerves.react(@flock[i], intents[i], around))
-  for index, intent in intents { @move_sheep(index, intent, rails) }
+  reactions = List.filled_by(@flock.size, i => nerves.react(@flock[i], intents[i], around))
+  for index, sheep in reactions {
+    // She freezes for a tick before she turns back, so the film shows just what she saw.
+    is_startled = sheep.trouble == :turnback and @flock[index].trouble != :turnback
+    @flock[index] = sheep
+    if not is_startled { @move_sheep(index, intents[index], rails) }
+  }
+
   @stress.record(@flock.map(it => Percent((it.fright * 100).round().to_int_clamped(0, 100))))
   @ticks += 1
   @ticks_sorted = if @score().right == @flock.size { @ticks_sorted + 1 } else { 0 }

@@ -1,6 +1,7 @@
 import random
 import ../rules/gates { Gate }
 import ../rules/plan { Pen }
+import ./film { Film }
 import ./ground { direction }
 import ./staging { ewes_at, hand_over, open, play }
 
@@ -18,7 +19,8 @@ fn may_pass(from: Pen, to: Pen, yards: Yards) -> Bool {
 }
 
 // She charges at one sheep after another, and slams these gates on them.
-fn run_amok(edit run: Run, seed: u32, slammed: [Gate]) {
+fn run_amok(edit run: Run, seed: u32, slammed: [Gate]) -> Film {
+  var film = Film(run.frame())
   var rng = random.new(seed)
   for _ in 0..60 * ticks_per_second {
     if rng.chance(0.04) {
@@ -37,13 +39,16 @@ fn run_amok(edit run: Run, seed: u32, slammed: [Gate]) {
 
     frame = run.frame()
     expect Pen.all.sum(pen => frame.count(pen)) == run.job.flock()
+    film.record(frame)
   }
+
+  film
 }
 
 test "however roughly they're handled, sheep change pens only by an open gate" {
   set_time_limit(120s)
   var run = Run(each(Job.all))
-  run_amok(edit run, u32(each(0..15)), Gate.all)
+  _ = run_amok(edit run, u32(each(0..15)), Gate.all)
 }
 
 test "rough handling leaves no sheep stuck where she can't be moved on" {
@@ -51,7 +56,7 @@ test "rough handling leaves no sheep stuck where she can't be moved on" {
   var run = Run(each(Job.all))
 
   // The last four seeds once left sheep trapped behind the yard gate.
-  run_amok(edit run, u32(each(0, 1, 2, 3, 4, 5, 6, 7, 8, 9, 36, 47, 48, 52)), [
+  _ = run_amok(edit run, u32(each(0, 1, 2, 3, 4, 5, 6, 7, 8, 9, 36, 47, 48, 52)), [
     :yard, :race, :sorting,
   ])
   hand_over(edit run, 180)
@@ -79,4 +84,13 @@ test "a run that's left alone ends after twenty minutes" {
   expect not run.is_over()
   play(edit run, 1)
   expect run.is_over() and run.score().unsorted == 1
+}
+
+test "whenever the debrief says that she was ahead of a shoulder, she was" {
+  set_time_limit(120s)
+  var run = Run(each(Job.all))
+  film = run_amok(edit run, u32(each(0..15)), [:yard, :race])
+  for incident in film.incidents.filter(it => it.trouble == :turnback) {
+    expect (incident.hand - incident.sheep.at).dot(incident.sheep.heading) > 0.25
+  }
 }

@@ -1,8 +1,10 @@
 // The film of the current run, and how far the debrief has played it.
-import ../sim/film { Film }
+import ../sim/film { Film, Incident }
 import ../sim/frame { Frame }
 import ../sim/ground { ticks_per_second }
 import ../sim/run { Run }
+
+const lead_up_ticks = 3 * ticks_per_second
 
 pub var film = Film(Run(:house).frame())
 
@@ -10,12 +12,27 @@ pub var film = Film(Run(:house).frame())
 var position = 0.0
 pub var is_playing = false
 
+// The index of the incident that's being looked at. The replay stops when it gets there.
+pub var chosen: Int? = none
+
 pub live tick = @position.to_int_clamped(0, @film.last_tick())
 pub live frame: Frame = @film.at(@position)
 
+live stopping_tick = if @chosen is some(index) {
+  @film.incidents[index].first_tick
+} else {
+  @film.last_tick()
+}
+
+pub live spotlit: Incident? = if @chosen is some(index) and @tick == @stopping_tick {
+  @film.incidents[index]
+} else {
+  none
+}
+
 pub fn begin_film(first: Frame) {
-  @film = Film(first)
   seek(0)
+  @film = Film(first)
 }
 
 pub fn record(next: Frame) { @film.record(next) }
@@ -23,9 +40,17 @@ pub fn record(next: Frame) { @film.record(next) }
 pub fn seek(to: Int) {
   @position = F64(to)
   @is_playing = false
+  @chosen = none
+}
+
+pub fn lead_up_to(incident: Int) {
+  seek(max(0, @film.incidents[incident].first_tick - lead_up_ticks))
+  @chosen = incident
+  @is_playing = true
 }
 
 pub fn play_or_pause() {
+  if @tick == @stopping_tick { @chosen = none }
   if @tick == @film.last_tick() { @position = 0.0 }
   @is_playing = not @is_playing
 }
@@ -36,7 +61,7 @@ task project {
   var last = await Window.next_frame()
   loop {
     now = await Window.next_frame()
-    end = F64(@film.last_tick())
+    end = F64(@stopping_tick)
     @position = min(@position + min(now - last, 250.0) / 1000 * F64(ticks_per_second), end)
     if @position == end { @is_playing = false }
     last = now

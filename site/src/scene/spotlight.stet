@@ -1,0 +1,63 @@
+// Marks up the moment that an incident began: who it was, where the hand stood, and what was wrong.
+import ../sim/film { Incident }
+import ../sim/frame { Figure }
+import ../sim/ground { Vec, direction, distance, eastward }
+import ../sim/pens { way_out }
+import ../sim/sheep { shoulder }
+import ./units { cm, degrees, picture_height, picture_width }
+
+pub view Spotlight(incident: Incident) {
+  (sheep, hand) = (incident.sheep, incident.hand)
+  center = shoulder(sheep.at, sheep.heading)
+
+  <g class="spotlight">
+    // A very thick ring dims everything but the 3.7 meters inside it.
+    <circle class="shade" cx={cm(center.x)} cy={cm(center.y)} r="1870" stroke-width="3000"/>
+    if incident.trouble == :turnback {
+      <ShoulderLine sheep={sheep}/>
+    } else {
+      <Blockage incident={incident}/>
+    }
+    <path class="range" d="M{cm(hand.x)} {cm(hand.y)}L{cm(sheep.at.x)} {cm(sheep.at.y)}"/>
+    <circle class="subject" cx={cm(sheep.at.x)} cy={cm(sheep.at.y)} r="68"/>
+    <Caption near={center}>
+      "{distance(sheep.at, hand).to_fixed(1)} m, "
+      if incident.trouble == :turnback { "ahead of her shoulder" } else { "with nowhere to go" }
+    </Caption>
+  </g>
+}
+
+view ShoulderLine(sheep: Figure) {
+  at = shoulder(sheep.at, sheep.heading)
+
+  <g class="shoulder" transform="translate({cm(at.x)} {cm(at.y)}) rotate({degrees(sheep.heading)})">
+    <path class="ahead" d="M0-370A370 370 0 0 1 0 370"/>
+    <path class="behind" d="M0-370A370 370 0 0 0 0 370"/>
+    <path class="balance" d="M0-370V370"/>
+  </g>
+}
+
+// An arrow shows the way that she was being sent, and a bar that she couldn't go.
+view Blockage(incident: Incident) {
+  sheep = incident.sheep
+  sent = if sheep.pen == :race { eastward } else { direction(incident.hand, sheep.at) }
+
+  <g transform="translate({cm(sheep.at.x)} {cm(sheep.at.y)}) rotate({degrees(sent)})">
+    <path class="blocked" d="M75 0h70m-28-28l28 28l-28 28M170-55v110"/>
+  </g>
+  if incident.trouble == :jam(:shut_gate) {
+    leaf = way_out(sheep.pen).gate.leaf(0)
+    <path
+      class="blocked shut-gate"
+      d="M{leaf.from.x / 10} {leaf.from.y / 10}L{leaf.to.x / 10} {leaf.to.y / 10}"
+    />
+  }
+}
+
+// It goes on whichever side has more room, and stays inside the picture.
+view Caption(near: Vec, children: view()) {
+  x = cm(near.x).clamp(420.0, picture_width - 420)
+  y = cm(near.y) + (if cm(near.y) < picture_height * 0.6 { 440.0 } else { -400.0 })
+
+  <text transform="translate({x} {y})">children()</text>
+}
