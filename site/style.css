@@ -35,3 +35,6 @@ h2 { font: 700 1.35rem var(--font-heading) }
 .figures div { display: block }
 .figures dt { color: var(--muted-foreground); font-size: 0.8rem }
 .figures dd { margin: 0; font: 700 1.45rem var(--font-heading); font-variant-numeric: tabular-nums }
+
+/* The tables take their ground from this. */
+section.panel { --background: var(--paper) }

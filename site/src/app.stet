@@ -2,6 +2,7 @@ import ./panels/briefing { Briefing }
 import ./panels/debrief { Debrief }
 import ./panels/gate_bar { GateBar }
 import ./panels/progress { Progress }
+import ./panels/standings { Standings }
 import ./panels/tally { Tally }
 import ./panels/timeline { Timeline }
 import ./scene/board { Board }
@@ -34,6 +35,7 @@ view Page() {
     </aside>
     <div class="records">
       if session.phase == :finished { <Tally animals={session.run.yards.animals}/> }
+      <Standings/>
     </div>
   </main>
 }

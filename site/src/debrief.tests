@@ -1,5 +1,5 @@
 import test_tabs { css, wait }
-import ./driving { charge_the_flock, figures, hold, open_yards, pen_counts, place_of }
+import ./driving { charge_the_flock, figures, open_yards, pen_counts, place_of }
 
 with test_tabs
 
@@ -19,14 +19,7 @@ test "a clean run ends by itself, and its replay goes from the first pen to the 
 
 test "lambs who are let into the ewe pen are counted as wrong" {
   tab = open_yards()
-  tab.press("1")
-  tab.press("2")
-  hold(tab, "down", 2.5s)
-  for _ in 0..28 {
-    hold(tab, "right", 200ms)
-    wait(2.8s)
-  }
-
+  driving.ease_them_through(tab)
   expect tab.has_text(css(".boss"), "stray in the wrong pen") and tab.count(css(".stray")) == 4
   tab.click("Finish and count")
   expect tab.is_visible("Calm, with strays") and figures(tab) == ["5 of 9", "4", "1:26"]

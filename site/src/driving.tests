@@ -52,3 +52,14 @@ pub fn head_off_the_race(tab: BrowserTab) {
   hold(tab, "up", 1.2s)
   wait(3s)
 }
+
+// She edges the house mob all the way through without touching the sorting gate. It takes 1:26.
+pub fn ease_them_through(tab: BrowserTab) {
+  tab.press("1")
+  tab.press("2")
+  hold(tab, "down", 2.5s)
+  for _ in 0..28 {
+    hold(tab, "right", 200ms)
+    wait(2.8s)
+  }
+}

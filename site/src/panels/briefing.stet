@@ -13,7 +13,7 @@ table blurb(job: Job) -> Str {
 }
 
 pub view Briefing() {
-  live job = session.run.job
+  live job = session.job
 
   <h2>"Sort the lambs from the ewes"</h2>
   <div class="segmented" role="group" aria-label="Job">

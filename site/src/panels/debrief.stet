@@ -1,6 +1,7 @@
 // How the run went.
 import icons { Icon }
 import ../rules/scoring { Score, stress_limit }
+import ../state/logbook
 import ../state/replay
 import ../state/session
 import ./incidents { Incidents }
@@ -13,7 +14,7 @@ fn headline(score: Score) -> Str {
 }
 
 pub view Debrief() {
-  live score = session.run.score()
+  live score = session.score
   live tensest = replay.film.tensest_tick()
 
   // The focus comes here, so that a last press of Space doesn't land on a button.
@@ -38,9 +39,14 @@ pub view Debrief() {
       }
     }
   </p>
+  if session.place is some(place) {
+    <p>"It’s number {place} of {logbook.standings(session.job).size} in your logbook."</p>
+  } else if session.is_watching {
+    <p>"That was the old hand’s run. Now see if you can match it."</p>
+  }
   <Incidents/>
   <div class="actions">
-    <button class="primary" on.click={session.prepare(session.run.job)}>
+    <button class="primary" on.click={session.prepare(session.job)}>
       <Icon name={icons.rotate_ccw}/>"Back to the yards"
     </button>
   </div>

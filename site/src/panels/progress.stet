@@ -6,9 +6,9 @@ import ../state/session
 import ./words { clock }
 
 pub view Progress() {
-  live score = session.run.score()
+  live score = session.score
 
-  <h2 class="wide-only">{session.run.job.title}</h2>
+  <h2 class="wide-only">{session.job.title}</h2>
   <StressMeter gauge={session.run.stress}/>
   <dl class="figures">
     <div><dt>"Right pen"</dt><dd>"{@score.right} of {@score.flock()}"</dd></div>
@@ -39,7 +39,7 @@ pub view Progress() {
       <button on.click={session.pause()}><Icon name={icons.pause}/>"Pause"</button>
     }
     if session.is_watching {
-      <button on.click={session.prepare(session.run.job)}>"My turn"</button>
+      <button on.click={session.prepare(session.job)}>"My turn"</button>
     } else {
       <button on.click={session.finish()}><Icon name={icons.flag}/>"Finish and count"</button>
     }

@@ -28,7 +28,7 @@ pub view Board() {
     on.mousedown={if event.button == right_button { session.toggle(:sorting) }}
     on.contextmenu={event.prevent_default()}
   >
-    <Scene frame={session.frame} flight_zone={session.run.job.flight_zone}/>
+    <Scene frame={session.frame} flight_zone={session.job.flight_zone}/>
     if session.takes_orders {
       if session.run.order is :walk_to(goal) and goal != session.run.hand.at {
         <circle class="goal" cx={cm(goal.x)} cy={cm(goal.y)} r="18"/>

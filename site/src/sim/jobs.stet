@@ -1,4 +1,5 @@
 // The mobs that there are to sort. A job always starts the same way, so its runs can be compared.
+import json { Json }
 import random
 import ../rules/geometry { point }
 import ../rules/yards { Animal, Kind }
@@ -10,6 +11,8 @@ pub table Job | title: Str    | ewes: Int | lambs: Int | flight_zone: F64 | pace
   weaning     | "Weaning day" | 9         | 8          | 4.4              | 1.05
   hill        | "Hill mob"    | 13        | 13         | 4.8              | 1.25
 }
+
+pub Job is Json
 
 pub fn Job.flock(self) -> Int { @ewes + @lambs }
 

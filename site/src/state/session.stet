@@ -7,6 +7,7 @@ import ../sim/hand { Order }
 import ../sim/jobs { Job }
 import ../sim/old_hand
 import ../sim/run { Run }
+import ./logbook
 import ./replay
 
 pub type Phase = ready | working | paused | finished
@@ -19,6 +20,19 @@ pub var is_watching = false
 
 pub var boss_says = Advice.open_yard_gate
 var said_at_tick = 0
+
+pub live job = @run.job
+pub live score = @run.score()
+
+// Standing idle is calm, but it isn't a run.
+live is_entered = @phase == :finished and not @is_watching and @score.unsorted < @score.flock()
+
+// Where a finished run stands in the logbook. Of runs that tie, the newest is listed last.
+pub live place: Int? = if @is_entered {
+  logbook.standings(@job).find_last_where(it => it == @score).map(index => index + 1)
+} else {
+  none
+}
 
 pub live takes_orders = @phase is :ready | :working and not @is_watching
 
@@ -56,6 +70,7 @@ pub fn finish() {
   if @phase is :ready | :finished { return }
   @phase = :finished
   replay.seek(@run.ticks)
+  if @is_entered { logbook.enter(@job, @score) }
 }
 
 // Her first move starts the clock.

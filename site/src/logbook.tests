@@ -1,0 +1,56 @@
+import test_tabs { BrowserTab, css, wait }
+import ./driving { ease_them_through, open_yards }
+
+with test_tabs
+
+fn entry(job: Str, right: Int, seconds: Int, peak: Int) -> Text {
+  counts = "\"right\":{right},\"wrong\":{9 - right},\"unsorted\":0"
+  "\{\"job\":\"{job}\",\"score\":\{{counts},\"seconds\":{seconds},\"peak_stress\":{peak}}}"
+}
+
+fn fill_logbook(tab: BrowserTab, entries: [Text]) {
+  tab.store(:local, "logbook", "\{\"entries\":[{entries.join(",")}]}")
+}
+
+fn rows(tab: BrowserTab) -> List<Text> {
+  tab.texts(css(".standings td")).chunks(4).map(cells => cells.join(" | "))
+}
+
+const nothing_yet = "Sort some sheep, and your run will be entered here."
+
+test "a calm, slow run is listed above a fast one that went over the limit" {
+  tab = open_yards()
+  fill_logbook(tab, [entry("house", 9, 20, 71), entry("hill", 9, 5, 0), entry("house", 8, 600, 70)])
+  expect rows(tab) == ["1 | 70% | 8 of 9 | 10:00", "2 | 71% Over | 9 of 9 | 0:20"]
+  tab.click("Weaning day")
+  expect tab.is_visible(nothing_yet)
+}
+
+test "a run is entered once, beside another tab's, and outlasts a reload" {
+  tab = open_yards()
+  ease_them_through(tab)
+  fill_logbook(tab, [entry("house", 9, 20, 95), entry("house", 6, 200, 10)])
+  tab.click("Finish and count")
+  expect tab.is_visible("It’s number 2 of 3 in your logbook.")
+  expect rows(tab)[1].starts_with("2 This run") and rows(tab)[1].ends_with("5 of 9 | 1:26")
+  tab.reload()
+  expect rows(tab).size == 3 and rows(tab)[1].starts_with("2 | ")
+}
+
+test "a run that's outside the best five is still shown" {
+  tab = open_yards()
+  fill_logbook(tab, List.filled(7, entry("house", 9, 40, 10)))
+  ease_them_through(tab)
+  tab.click("Finish and count")
+  expect tab.texts(css(".standings td:first-child")) == ["1", "2", "3", "4", "5", "8 This run"]
+}
+
+test "the old hand's run isn't entered, and nor is one that sorted nothing" {
+  tab = open_yards()
+  tab.click("Watch the old hand")
+  wait(45s)
+  tab.click("Back to the yards")
+  tab.click("Start work")
+  tab.click("Finish and count")
+  expect tab.is_visible(nothing_yet)
+}
