@@ -8,11 +8,12 @@
   --lamb: #1f6fc0;
   --alarm: #c23025;
   --turnback: #7b3fb0;
+  --ground: light-dark(#f5eddc, #1e1a15);
   --paper: light-dark(#fffaf0, #2a251e);
   --edge: light-dark(#e2d5bb, #463e32);
 }
 
-html, body { background: light-dark(#f5eddc, #1e1a15) }
+html, body { background: var(--ground) }
 
 .yards { display: block; width: 100%; border-radius: 12px; user-select: none }
 
@@ -36,5 +37,6 @@ h2 { font: 700 1.35rem var(--font-heading) }
 .figures dt { color: var(--muted-foreground); font-size: 0.8rem }
 .figures dd { margin: 0; font: 700 1.45rem var(--font-heading); font-variant-numeric: tabular-nums }
 
-/* The tables take their ground from this. */
-section.panel { --background: var(--paper) }
+.panel tr { --row-background: var(--paper) }
+.panel :is(th, td) { background: var(--paper) }
+.panel td .badge { margin-inline: 0.3rem 0 }

@@ -35,3 +35,17 @@ h1 { font-size: clamp(1.25rem, 4vw, 1.9rem) }
 @media (width < 64rem) {
   main { grid-template-columns: minmax(0, 1fr); gap: 0.5rem; padding: 0.5rem 0.5rem 2rem }
 }
+
+/* On an upright phone, the yards stay in sight while she scrolls to a button. */
+@media (width < 44rem) and (orientation: portrait) {
+  main { display: flex; flex-direction: column }
+  .stage { position: sticky; top: 0; z-index: 5; padding-bottom: 0.3rem; background: var(--ground) }
+}
+
+/* A phone on its side has no room under the yards, so the gates go beside them. */
+@media (height < 32rem) and (orientation: landscape) {
+  main { grid-template-columns: minmax(0, calc((100dvh - 1rem) * 1.8)) minmax(15rem, 1fr); gap: 0.5rem; padding: 0.5rem }
+  header { grid-row: 3 }
+  .stage { display: contents }
+  .stage > :global(.yards) { position: sticky; top: 0.5rem; grid-row: 1 / 3 }
+}

@@ -104,3 +104,51 @@ test "the boss, the meter and the sheep all show a jam" {
   wait(15s)
   expect tab.is_visible("Stress 100%") and tab.is_visible("Peak 100%, limit 70%")
 }
+
+test "the sorting button warns when the next sheep is going the wrong way" {
+  tab = open_yards()
+  driving.head_off_the_race(tab)
+  expect tab.is_visible("Next: ewe") and tab.count(css(".wrong-way, .to-lambs")) == 0
+  tab.click("Sorting gate")
+  wait(500ms)
+  expect tab.count(css(".wrong-way")) == 1 and tab.count(css(".arrow.to-lambs")) == 1
+}
+
+test "Space works as her first move too" {
+  tab = open_yards()
+  tab.press("space")
+  expect tab.is_visible("To the lamb pen") and tab.is_visible("Pause")
+}
+
+test "leaving the page pauses the run, and lets go of the keys" {
+  tab = open_yards()
+  tab.key_down("right")
+  wait(1s)
+  tab.hide()
+  tab.show()
+  tab.click("Carry on")
+  wait(1s)
+  stopped = place_of(tab, ".hand")
+  wait(1s)
+  expect place_of(tab, ".hand") == stopped
+}
+
+test "on a phone, one finger steers while another works a gate" {
+  tab = open_yards()
+  tab.resize(390, 750)
+  tab.finger_down(css(".yards"), 300, 300)
+  tab.finger_down(css(".yards"), 2290, 750, finger: 2)
+  tab.finger_up(finger: 2)
+  tab.finger_move(css(".yards"), 600, 250)
+  tab.cancel_touch()
+  wait(3s)
+  expect tab.is_visible("To the lamb pen") and place_of(tab, ".hand").0.is_near(600, 10)
+  expect not tab.overflows_horizontally(css("html"))
+  tab.click("Finish and count")
+  expect not tab.overflows_horizontally(css("html"))
+}
+
+test "random clicks and keys don't break the page" {
+  set_time_limit(120s)
+  open_yards().run_random_steps(80)
+}

@@ -37,10 +37,17 @@
 .gate > .wrong-way { background: #ffd23e; color: #30230a }
 .next svg { width: 3.6rem; height: auto }
 
-@media (width < 44rem) {
+@media (width < 72rem) {
+  .gate :global(kbd) { display: none }
+}
+
+@media (width < 44rem), (height < 32rem) {
   .gate-bar { grid-template-columns: repeat(4, 1fr); gap: 0.3rem }
   .gate { padding: 0.35rem 0.4rem }
   .gate > span { font-size: 0.75rem }
-  .gate :global(kbd) { display: none }
   .sorting { grid-area: 1 / 1 / 2 / -1; padding: 0.7rem }
+}
+
+@media (height < 32rem) {
+  .gate-bar { grid-template-columns: 1fr 1fr }
 }

@@ -15,3 +15,8 @@
 
 .hints { display: grid; gap: 0.45rem; padding: 0; color: var(--muted-foreground); list-style: none }
 .hints li { margin: 0 }
+
+@media (width < 44rem), (height < 32rem) {
+  h2, .hints { display: none }
+  .stress p { font-size: 0.8rem }
+}

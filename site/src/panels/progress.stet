@@ -8,7 +8,7 @@ import ./words { clock }
 pub view Progress() {
   live score = session.score
 
-  <h2 class="wide-only">{session.job.title}</h2>
+  <h2>{session.job.title}</h2>
   <StressMeter gauge={session.run.stress}/>
   <dl class="figures">
     <div><dt>"Right pen"</dt><dd>"{@score.right} of {@score.flock()}"</dd></div>
@@ -22,7 +22,7 @@ pub view Progress() {
   if session.is_watching {
     <p class="muted">"Watch how little of the old hand’s circle ever touches the mob."</p>
   } else {
-    <ul class="hints wide-only">
+    <ul class="hints">
       <li>
         <b>"Walk"</b>" by pressing the ground, or with the arrows or WASD. You can climb fences."
       </li>

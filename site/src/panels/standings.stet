@@ -8,15 +8,18 @@ import ./words { clock }
 
 const best_shown = 5
 
-data Standing { place: Int, stress: Text, right: Text, time: Text, is_calm: Bool, is_latest: Bool }
+data Standing { place: Text, stress: Text, right: Text, time: Text, is_calm: Bool, is_latest: Bool }
 Standing is fields.Fields
 
 // The run that has just finished is always listed, however far down it came.
 fn standings(scores: [Score], latest_place: Int?) -> List<Standing> {
-  rows = List.filled_by(scores.size, index => {
+  shown = List
+    .filled_by(scores.size, index => index)
+    .filter(index => index < best_shown or latest_place == index + 1)
+  shown.map(index => {
     score = scores[index]
     Standing {
-      place: index + 1,
+      place: "{index + 1}",
       stress: "{score.peak_stress}%",
       right: "{score.right} of {score.flock()}",
       time: clock(score.seconds),
@@ -24,8 +27,6 @@ fn standings(scores: [Score], latest_place: Int?) -> List<Standing> {
       is_latest: latest_place == index + 1,
     }
   })
-
-  rows.filter(row => row.place <= best_shown or row.is_latest)
 }
 
 pub view Standings() {
@@ -37,7 +38,7 @@ pub view Standings() {
     data_table.column("time", "Time", sortable: false, numeric: true),
   ]
   live rows = standings(logbook.standings(session.job), session.place)
-  live table = data_table.table(@rows, row => "{row.place}", @columns)
+  live table = data_table.table(@rows, row => row.place, @columns)
 
   <section class="panel standings">
     <h2>"Logbook: {session.job.title}"</h2>

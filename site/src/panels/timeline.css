@@ -8,7 +8,7 @@
 .stress-limit { stroke: var(--alarm); stroke-dasharray: 4 4; vector-effect: non-scaling-stroke }
 
 /* The slider is only a cursor, which lies over the chart. */
-input { margin: 0; padding: 0; appearance: none; background: none; cursor: ew-resize }
+input { margin: 0; padding: 0; border-radius: 0; appearance: none; background: none; cursor: ew-resize }
 input::-webkit-slider-runnable-track { height: 100%; background: none }
 input::-webkit-slider-thumb { width: 5px; height: 3.6rem; margin: 0; appearance: none; border: 0; border-radius: 3px; background: var(--foreground) }
 input::-moz-range-track { background: none }
@@ -19,3 +19,8 @@ input::-moz-range-thumb { width: 5px; height: 100%; border: 0; border-radius: 3p
 
 .span { fill: var(--alarm) }
 .span.turnback { fill: var(--turnback) }
+
+@media (height < 32rem) {
+  .timeline { flex-wrap: wrap }
+  .chart { flex-basis: 100%; order: 1 }
+}

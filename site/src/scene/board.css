@@ -7,3 +7,5 @@ svg { touch-action: none; cursor: crosshair }
 .latch[data-gate="sorting"] rect { fill: #ffd23e }
 .latch:hover rect { stroke-width: 9 }
 .latch text { fill: #30363a; font-size: 42px; font-weight: 700; text-anchor: middle }
+
+.you { fill: #17605a; font: italic 700 52px var(--font-heading); text-anchor: middle }

@@ -29,6 +29,11 @@ pub view Board() {
     on.contextmenu={event.prevent_default()}
   >
     <Scene frame={session.frame} flight_zone={session.job.flight_zone}/>
+    if session.phase == :ready {
+      <text class="you" x={cm(session.run.hand.at.x + 0.9)} y={cm(session.run.hand.at.y + 1)}>
+        "You"
+      </text>
+    }
     if session.takes_orders {
       if session.run.order is :walk_to(goal) and goal != session.run.hand.at {
         <circle class="goal" cx={cm(goal.x)} cy={cm(goal.y)} r="18"/>

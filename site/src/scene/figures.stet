@@ -15,6 +15,11 @@ const fleece = "M44 0"
     })
     .join("")
 
+// She sways by a few degrees as she covers the ground, and so stops swaying when she stands.
+fn waddle(figure: Figure) -> F64 {
+  (3 * ((figure.at.x * 11).sin() + (figure.at.y * 11).sin())).round()
+}
+
 pub view SheepFigure(figure: Figure) {
   <g
     class="sheep {figure.kind.name}"
@@ -27,7 +32,9 @@ pub view SheepFigure(figure: Figure) {
     if figure.pen is :ewes | :lambs and figure.pen != figure.kind.home {
       <circle class="stray" r="66"/>
     }
-    <g transform="rotate({degrees(figure.heading)})"><SheepBody kind={figure.kind}/></g>
+    <g transform="rotate({degrees(figure.heading) + waddle(figure)})">
+      <SheepBody kind={figure.kind}/>
+    </g>
   </g>
 }
 

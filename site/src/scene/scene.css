@@ -15,3 +15,8 @@
 
 .arrow { fill: none; stroke: var(--ewe); stroke-width: 18; stroke-linecap: round; stroke-linejoin: round; opacity: 0.75 }
 .arrow.to-lambs { stroke: var(--lamb) }
+
+@media (width < 44rem) {
+  :is(.holding, .ewes, .lambs) .pen-name { font-size: 68px }
+  :is(.forcing, .race) .pen-count { font-size: 80px }
+}

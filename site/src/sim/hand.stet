@@ -30,6 +30,9 @@ pub fn Hand.follow(edit self, order: Order, rails: [Segment]) {
     :walk_along(way) => way.normalize_or_zero() * stride
   }
 
-  if step.length() > 0.01 { @facing = step.normalize_or_zero() }
+  if step.length() > 0.01 {
+    @facing = ground.turned_toward(@facing, step, 0.5 * step.length() / stride)
+  }
+
   @at = within_reach(@at + step)
 }

@@ -27,10 +27,11 @@ table way_of(code: Str) -> Vec? {
 var held: List<Text> = []
 var listener = shortcuts.Listener()
 
-fn commands() -> List<Command<Shortcut>> {
+fn commands(is_on_control: Bool) -> List<Command<Shortcut>> {
   // Until work starts, Space is left to press whichever button has the focus.
   gates = Gate.all.filter(
-    gate => session.takes_orders and (gate != :sorting or session.phase == :working)
+    gate => session.takes_orders
+      and (gate != :sorting or session.phase == :working or not is_on_control)
   )
   var all = gates.map(gate => Command {
     id: Shortcut.toggle(gate),
@@ -55,7 +56,7 @@ pub fn press(event: KeyEvent) {
     return
   }
 
-  shortcut = @listener.press(event, commands()) else return
+  shortcut = @listener.press(event, commands(not event.target_is_self)) else return
   if event.repeat { return }
   match shortcut {
     :toggle(gate) => session.toggle(gate)
@@ -83,7 +84,7 @@ fn steer() {
 // A key that's let go in another window is never reported, and nobody is minding the sheep.
 task pause_when_away {
   loop {
-    await Window.wait_for(["blur"])
+    await Window.wait_for(["blur", "visibilitychange"])
     @held.clear()
     session.stand()
     session.pause()
