@@ -88,3 +88,39 @@ pub fn Segment.sweeps(self, new_tip: Point, spot: Point) -> Bool {
   c = Segment { from: new_tip, to: @from }.side(spot)
   (a >= 0 and b >= 0 and c >= 0) or (a <= 0 and b <= 0 and c <= 0)
 }
+
+// Whether `spot` is the mean of three corners, weighted by i, j and k.
+spec fn is_mean(spot: Point, a: Point, b: Point, c: Point, i: Int, j: Int, k: Int) -> Bool {
+  (i + j + k) * spot.x == i * a.x + j * b.x + k * c.x
+    and (i + j + k) * spot.y == i * a.y + j * b.y + k * c.y
+}
+
+// Wherever the leaf is in its swing, each point of it is a mean of the hinge and the two tips. So
+// `sweeps` misses no spot that the leaf touches.
+pub proof fn sweeps_misses_nothing(leaf: Segment, tip: Point, spot: Point, i: Int, j: Int, k: Int) {
+  require i >= 0 and j >= 0 and k >= 0 and i + j + k > 0
+  require is_mean(spot, leaf.from, leaf.to, tip, i, j, k)
+  claim leaf.sweeps(tip, spot)
+
+  (outer, back) = (Segment { from: leaf.to, to: tip }, Segment { from: tip, to: leaf.from })
+  prove leaf.side(tip) == outer.side(leaf.from) and leaf.side(tip) == back.side(leaf.to)
+  is_on_the_corners_side(leaf, tip, spot, i, j, k)
+  is_on_the_corners_side(outer, leaf.from, spot, j, k, i)
+  is_on_the_corners_side(back, leaf.to, spot, k, i, j)
+}
+
+proof fn is_on_the_corners_side(edge: Segment, corner: Point, spot: Point, i: Int, j: Int, k: Int) {
+  require k >= 0 and i + j + k > 0 and is_mean(spot, edge.from, edge.to, corner, i, j, k)
+  claim if edge.side(corner) >= 0 { edge.side(spot) >= 0 } else { edge.side(spot) <= 0 }
+
+  (a, b, n) = (edge.from, edge.to, i + j + k)
+  prove n * (spot.x - a.x) == j * (b.x - a.x) + k * (corner.x - a.x)
+  prove n * (spot.y - a.y) == j * (b.y - a.y) + k * (corner.y - a.y)
+  prove n * edge.side(spot) == k * edge.side(corner)
+  scaling_keeps_the_sign(edge.side(corner), edge.side(spot), k, n)
+}
+
+proof fn scaling_keeps_the_sign(whole: Int, part: Int, k: Int, n: Int) {
+  require k >= 0 and n > 0 and n * part == k * whole
+  claim if whole >= 0 { part >= 0 } else { part <= 0 }
+}

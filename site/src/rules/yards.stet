@@ -15,6 +15,8 @@ pub type Yards { pub readonly animals: List<Animal>, notches: List<Notch> }
   claim @notches.size == Gate.all.size
 
 pub fn Yards.new(take animals: List<Animal>) -> Yards {
+  claim result.animals == old animals
+
   Yards { animals, notches: List.filled(Gate.all.size, Notch(0)) }
 }
 
@@ -60,6 +62,9 @@ pub fn Yards.swing(edit self, gate: Gate, is_opening: Bool) -> Bool {
     every animal in @animals { not (old @leaf(gate)).sweeps(@leaf(gate).to, animal.spot) }
   }
 
+  claim if not result and Notch.of(wanted) is some(notch) {
+    any animal in @animals { @leaf(gate).sweeps(gate.leaf(notch).to, animal.spot) }
+  }
   claim @animals == old @animals
   claim every other: Gate { other == gate or @notch(other) == (old self).notch(other) }
 

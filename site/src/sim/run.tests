@@ -94,3 +94,18 @@ test "whenever the debrief says that she was ahead of a shoulder, she was" {
     expect (incident.hand - incident.sheep.at).dot(incident.sheep.heading) > 0.25
   }
 }
+
+test "a whole penful can be brought back calmly" {
+  var run = ewes_at(
+    [(22.0, 3.0), (23.0, 3.0), (24.0, 3.5), (22.0, 4.0), (23.0, 4.0), (23.5, 4.8)],
+    hand: (26.5, 4.0),
+  )
+  open(edit run, [:ewe_return])
+  while run.seconds() < 60
+      and run.flock.filter(it => it.pen == :ewes).max_by(it => it.at.x) is some(tail) {
+    run.order = :walk_to(tail.at + direction(vec2(9.0, 2.0), tail.at) * 2.7)
+    run.tick()
+  }
+
+  expect run.frame().count(:holding) == 6 and run.score().is_calm()
+}
