@@ -47,6 +47,7 @@ pub proof fn clear_segments_never_meet(step: Segment, fence: Segment, i: Int, j:
   claim if step.is_clear_of(fence) { not meet_at(step, fence, i, j, n) }
 
   if meet_at(step, fence, i, j, n) {
+    // Segments that meet fail every test in is_clear_of, taken each way round.
     reaches_the_line(step, fence, i, j, n)
     reaches_the_line(fence, step, j, i, n)
     spans_overlap(step.from.x, step.to.x, fence.from.x, fence.to.x, i, j, n)
@@ -57,9 +58,6 @@ pub proof fn clear_segments_never_meet(step: Segment, fence: Segment, i: Int, j:
 proof fn spans_overlap(a: Int, b: Int, c: Int, d: Int, i: Int, j: Int, n: Int) {
   require n > 0 and 0 <= i <= n and 0 <= j <= n and n * a + i * (b - a) == n * c + j * (d - c)
   claim max(a, b) >= min(c, d) and max(c, d) >= min(a, b)
-
-  prove n * min(a, b) <= n * a + i * (b - a) <= n * max(a, b)
-  prove n * min(c, d) <= n * c + j * (d - c) <= n * max(c, d)
 }
 
 // The side that the meeting point is on is a weighted mean of the sides that the ends are on.
@@ -67,11 +65,6 @@ proof fn reaches_the_line(a: Segment, b: Segment, i: Int, j: Int, n: Int) {
   require n > 0 and 0 <= i <= n and meet_at(a, b, i, j, n)
   claim not a.is_beside(b)
 
-  (run, rise) = (b.to.x - b.from.x, b.to.y - b.from.y)
-  east = (n - i) * (a.from.x - b.from.x) + i * (a.to.x - b.from.x)
-  south = (n - i) * (a.from.y - b.from.y) + i * (a.to.y - b.from.y)
-  prove east == j * run and south == j * rise
-  prove (n - i) * b.side(a.from) + i * b.side(a.to) == run * south - rise * east
   mean_keeps_the_sign(b.side(a.from), b.side(a.to), i, n)
 }
 
@@ -103,7 +96,6 @@ pub proof fn sweeps_misses_nothing(leaf: Segment, tip: Point, spot: Point, i: In
   claim leaf.sweeps(tip, spot)
 
   (outer, back) = (Segment { from: leaf.to, to: tip }, Segment { from: tip, to: leaf.from })
-  prove leaf.side(tip) == outer.side(leaf.from) and leaf.side(tip) == back.side(leaf.to)
   is_on_the_corners_side(leaf, tip, spot, i, j, k)
   is_on_the_corners_side(outer, leaf.from, spot, j, k, i)
   is_on_the_corners_side(back, leaf.to, spot, k, i, j)
@@ -113,14 +105,5 @@ proof fn is_on_the_corners_side(edge: Segment, corner: Point, spot: Point, i: In
   require k >= 0 and i + j + k > 0 and is_mean(spot, edge.from, edge.to, corner, i, j, k)
   claim if edge.side(corner) >= 0 { edge.side(spot) >= 0 } else { edge.side(spot) <= 0 }
 
-  (a, b, n) = (edge.from, edge.to, i + j + k)
-  prove n * (spot.x - a.x) == j * (b.x - a.x) + k * (corner.x - a.x)
-  prove n * (spot.y - a.y) == j * (b.y - a.y) + k * (corner.y - a.y)
-  prove n * edge.side(spot) == k * edge.side(corner)
-  scaling_keeps_the_sign(edge.side(corner), edge.side(spot), k, n)
-}
-
-proof fn scaling_keeps_the_sign(whole: Int, part: Int, k: Int, n: Int) {
-  require k >= 0 and n > 0 and n * part == k * whole
-  claim if whole >= 0 { part >= 0 } else { part <= 0 }
+  prove (i + j + k) * edge.side(spot) == k * edge.side(corner)
 }

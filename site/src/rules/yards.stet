@@ -65,6 +65,7 @@ pub fn Yards.swing(edit self, gate: Gate, is_opening: Bool) -> Bool {
   claim if not result and Notch.of(wanted) is some(notch) {
     any animal in @animals { @leaf(gate).sweeps(gate.leaf(notch).to, animal.spot) }
   }
+
   claim @animals == old @animals
   claim every other: Gate { other == gate or @notch(other) == (old self).notch(other) }
 
