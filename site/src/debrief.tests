@@ -92,3 +92,11 @@ test "a turnback shows her ahead of the shoulder, and is gone from the next run"
   tab.click("Finish and count")
   expect tab.is_visible("No jams and no turnbacks.") and tab.count(css(".spotlight")) == 0
 }
+
+test "a double click on Finish doesn't throw the debrief away" {
+  test_tabs.browser_only()
+  tab = open_yards()
+  tab.click("Start work")
+  tab.double_click("Finish and count")
+  expect tab.is_visible("Calm, but unfinished")
+}

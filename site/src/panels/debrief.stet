@@ -46,7 +46,8 @@ pub view Debrief() {
   }
   <Incidents/>
   <div class="actions">
-    <button class="primary" on.click={session.prepare(session.job)}>
+    // This appears where “Finish and count” was, so a double click there mustn't skip the debrief.
+    <button class="primary" on.click={if event.click_count < 2 { session.prepare(session.job) }}>
       <Icon name={icons.rotate_ccw}/>"Back to the yards"
     </button>
   </div>
