@@ -53,7 +53,7 @@ pub fn Run.staged(job: Job, animals: [Animal], hand_at: Vec) -> Run {
   Run { job, yards: Yards(animals), flock, hand: Hand { at: hand_at } }
 }
 
-pub fn Run.surroundings(self) -> Surroundings {
+fn Run.surroundings(self) -> Surroundings {
   Surroundings {
     yards: @yards,
     latches: @latches,
@@ -70,15 +70,20 @@ pub fn Run.tick(edit self) {
   @latches.swing_gates(edit @yards)
   rails = @yards.rails()
   @hand.follow(@order, rails)
+  @move_flock(rails)
+  @stress.record(@flock.map(it => Percent((it.fright * 100).round().to_int_clamped(0, 100))))
+  @ticks += 1
+  @ticks_sorted = if @score().right == @flock.size { @ticks_sorted + 1 } else { 0 }
+}
 
+fn decide(sheep: Sheep, around: Surroundings) -> Intent {
+  if sheep.pen == :race { race.decide(sheep, around) } else { pens.decide(sheep, around) }
+}
+
+fn Run.move_flock(edit self, rails: [Segment]) {
   // They all make up their minds before any of them moves.
   around = @surroundings()
-  intents = @flock.map(it => if it.pen == :race {
-    race.decide(it, around)
-  } else {
-    pens.decide(it, around)
-  })
-
+  intents = @flock.map(it => decide(it, around))
   reactions = List.filled_by(@flock.size, i => nerves.react(@flock[i], intents[i], around))
   for index, sheep in reactions {
     // She freezes for a tick before she turns back, so the film shows just what she saw.
@@ -86,10 +91,6 @@ pub fn Run.tick(edit self) {
     @flock[index] = sheep
     if not is_startled { @move_sheep(index, intents[index], rails) }
   }
-
-  @stress.record(@flock.map(it => Percent((it.fright * 100).round().to_int_clamped(0, 100))))
-  @ticks += 1
-  @ticks_sorted = if @score().right == @flock.size { @ticks_sorted + 1 } else { 0 }
 }
 
 fn Run.move_sheep(edit self, index: Int, intent: Intent, rails: [Segment]) {

@@ -5,7 +5,7 @@ import ../rules/gates { Gate }
 import ../sim/ground { Vec, still }
 import ./session
 
-pub type Shortcut = toggle(Gate) | pause | resume
+pub type Shortcut = toggle(Gate) | pause
 
 pub table gate_key(gate: Gate) -> Keys {
   :yard        => "1"
@@ -27,23 +27,16 @@ table way_of(code: Str) -> Vec? {
 var held: List<Text> = []
 var listener = shortcuts.Listener()
 
+fn gate_command(gate: Gate) -> Command<Shortcut> {
+  Command { id: Shortcut.toggle(gate), label: gate.title, keys: gate_key(gate) }
+}
+
 fn commands(is_on_control: Bool) -> List<Command<Shortcut>> {
+  var all: List<Command<Shortcut>> = [Command { id: Shortcut.pause, label: "Pause", keys: "p" }]
+  if session.takes_orders { all.append(Gate.all.map(gate_command)) }
+
   // Until work starts, Space is left to press whichever button has the focus.
-  gates = Gate.all.filter(
-    gate => session.takes_orders
-      and (gate != :sorting or session.phase == :working or not is_on_control)
-  )
-  var all = gates.map(gate => Command {
-    id: Shortcut.toggle(gate),
-    label: gate.title,
-    keys: gate_key(gate),
-  })
-
-  if session.phase == :working { all.push(Command { id: :pause, label: "Pause", keys: "p" }) }
-  if session.phase == :paused {
-    all.push(Command { id: :resume, label: "Carry on", keys: "p" })
-  }
-
+  if session.phase == :ready and is_on_control { all.retain(it => it.keys != "space") }
   all
 }
 
@@ -60,8 +53,7 @@ pub fn press(event: KeyEvent) {
   if event.repeat { return }
   match shortcut {
     :toggle(gate) => session.toggle(gate)
-    :pause => session.pause()
-    :resume => session.start()
+    :pause => if session.phase == :paused { session.start() } else { session.pause() }
   }
 }
 
