@@ -94,9 +94,29 @@ test "a turnback shows her ahead of the shoulder, and is gone from the next run"
 }
 
 test "a double click on Finish doesn't throw the debrief away" {
-  test_tabs.browser_only()
   tab = open_yards()
   tab.click("Start work")
+  finish = tab.bounding_box("Finish and count")
   tab.double_click("Finish and count")
+  expect tab.bounding_box("Back to the yards").overlaps(finish)
   expect tab.is_visible("Calm, but unfinished")
+}
+
+test "a flock that has settled again still counts its peak" {
+  tab = open_yards()
+  charge_the_flock(tab)
+  wait(15s)
+  driving.hold(tab, "left", 3s)
+  wait(20s)
+  expect tab.is_visible("Stress 0%") and tab.is_visible("Peak 100%, limit 70%")
+  expect tab.count(css(".level[style*='width: 0%'], .peak[style*='width: 100%']")) == 2
+
+  tab.click("Finish and count")
+  expect tab.is_visible("Too rough")
+  expect tab.count(css(".stress-limit[d^='M0 30h']")) == 1
+
+  // The jam lasts from 0:11 until she has backed away at 0:29, and adds 10% a second.
+  expect tab.texts(css(".incidents small")) == ["3 sheep, 18 s"]
+  tab.click("100% at 0:19")
+  expect tab.texts(css(".readout > *")) == ["0:19", "Stress 100%"]
 }
