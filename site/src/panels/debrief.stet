@@ -46,8 +46,7 @@ pub view Debrief() {
   }
   <Incidents/>
   <div class="actions">
-    // This appears where “Finish and count” was, so a double click there mustn't skip the debrief.
-    <button class="primary" on.click={if event.click_count < 2 { session.prepare(session.job) }}>
+    <button class="primary" on.click={session.prepare(session.job)}>
       <Icon name={icons.rotate_ccw}/>"Back to the yards"
     </button>
   </div>
