@@ -10,6 +10,8 @@ main {
   outline: none;
 }
 
+#top { position: absolute; top: 0 }
+
 header { display: flex; grid-column: 1 / -1; align-items: baseline; gap: 1rem }
 header > * { margin: 0 }
 header p { font: italic 1.05rem var(--font-heading) }

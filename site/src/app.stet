@@ -12,6 +12,7 @@ import ./state/session
 
 view Page() {
   <main on.keydown={keys.press(event)} on.keyup={keys.release(event)}>
+    <div id="top"></div>
     <header>
       <h1>"Working the Sheep Yards"</h1>
       <p class="muted wide-only">"It’s all in where you stand, and when you step back."</p>

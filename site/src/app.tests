@@ -148,6 +148,15 @@ test "on a phone, one finger steers while another works a gate" {
   expect not tab.overflows_horizontally(css("html"))
 }
 
+test "on a phone, starting work brings the stress meter into sight" {
+  tab = open_yards()
+  tab.resize(390, 700)
+  tab.click("Start work")
+  wait(1s)
+  (gates, meter) = (tab.bounding_box(css(".gate-bar")), tab.bounding_box(css(".stress")))
+  expect gates.y + gates.height <= meter.y and meter.y + meter.height <= 700
+}
+
 test "random clicks and keys don't break the page" {
   set_time_limit(120s)
   open_yards().run_random_steps(80)

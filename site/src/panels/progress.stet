@@ -8,6 +8,9 @@ import ./words { clock }
 pub view Progress() {
   live score = session.score
 
+  // On a phone she may have scrolled down to start, which would leave the meter behind the yards.
+  task show_the_meter { Window.scroll_into_view("top") }
+
   <h2>{session.job.title}</h2>
   <StressMeter gauge={session.run.stress}/>
   <dl class="figures">
