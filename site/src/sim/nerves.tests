@@ -1,6 +1,8 @@
 import vectors { vec2 }
+import ../rules/plan { Pen }
 import ../rules/scoring { stress_limit }
-import ./staging { ewes_at, open, play, troubles_within }
+import ../rules/yards { Kind }
+import ./staging { ewes_at, open, play, sheep_at, troubles_within }
 
 test "pressing a sheep against a shut gate jams her, and stepping back settles her" {
   var run = ewes_at([(18.0, 7.5)], hand: (17.0, 9.0))
@@ -36,4 +38,20 @@ test "a crowded mob wedges in the mouth of the race until she steps back" {
   run.order = :walk_to(vec2(10.2, 7.5))
   play(edit run, 8)
   expect run.frame().count(:forcing) < waiting
+}
+
+test "a fright makes the run rough, for a ewe or a lamb, and in any pen" {
+  (pen, spot, hand) = each(
+    (Pen.holding, (8.5, 13.5), (8.0, 13.0)),
+    (Pen.forcing, (9.5, 5.5), (10.0, 6.0)),
+    (Pen.race, (18.0, 7.5), (17.5, 8.0)),
+    (Pen.ewes, (25.5, 7.0), (25.0, 6.5)),
+    (Pen.lambs, (25.5, 8.0), (25.0, 8.5)),
+  )
+  var run = sheep_at(each(Kind.all), [spot], hand)
+  play(edit run, 1)
+  expect run.score().is_calm()
+  play(edit run, 7)
+  expect run.flock[0].pen == pen and run.flock[0].fright == 1
+  expect run.score().peak_stress == 100 and not run.score().is_calm()
 }

@@ -2,7 +2,7 @@
 import vectors { vec2 }
 import ../rules/geometry { Segment }
 import ../rules/plan { pen_at, race_end }
-import ../rules/scoring { Percent, Score }
+import ../rules/scoring { Score }
 import ../rules/stress { Gauge }
 import ../rules/yards { Animal, Yards }
 import ./body
@@ -67,11 +67,21 @@ fn Run.surroundings(self) -> Surroundings {
 pub fn Run.frame(self) -> Frame { Frame(@yards, @flock, @hand, @stress.now) }
 
 pub fn Run.tick(edit self) {
+  // The stress is that of the most frightened sheep, and its peak is never forgotten.
+  claim every sheep in @flock { sheep.fright_percent() <= @stress.now }
+  claim @stress.now == 0 or any sheep in @flock { sheep.fright_percent() == @stress.now }
+  claim @stress.peak == max(old @stress.peak, @stress.now)
+
+  // No sheep is terrified in a run that still counts as calm, whatever she is and wherever.
+  claim every sheep in @flock {
+    if sheep.fright >= 0.71 { not @score().is_calm() }
+  }
+
   @latches.swing_gates(edit @yards)
   rails = @yards.rails()
   @hand.follow(@order, rails)
   @move_flock(rails)
-  @stress.record(@flock.map(it => Percent((it.fright * 100).round().to_int_clamped(0, 100))))
+  @stress.record(@flock.map(it => it.fright_percent()))
   @ticks += 1
   @ticks_sorted = if @score().right == @flock.size { @ticks_sorted + 1 } else { 0 }
 }
@@ -115,7 +125,17 @@ pub fn Run.lined_up(self) -> List<Sheep> {
 
 pub fn Run.seconds(self) -> Size { @ticks / ticks_per_second }
 
-pub fn Run.score(self) -> Score { scoring.score(@yards.animals, @seconds(), @stress.peak) }
+pub fn Run.score(self) -> Score {
+  spec animals = @yards.animals
+  claim result.right
+    == animals.count(it => (it.kind, pen_at(it.spot)) is (:ewe, :ewes) | (:lamb, :lambs))
+  claim result.wrong
+    == animals.count(it => (it.kind, pen_at(it.spot)) is (:ewe, :lambs) | (:lamb, :ewes))
+  claim result.flock() == animals.size
+  claim result.peak_stress == @stress.peak
+
+  scoring.score(@yards.animals, @seconds(), @stress.peak)
+}
 
 pub fn Run.is_over(self) -> Bool {
   @ticks_sorted >= settling_ticks or @seconds() >= longest_minutes * 60

@@ -1,5 +1,6 @@
 // One sheep, and what she knows of the world.
 import ../rules/plan { Pen }
+import ../rules/scoring { Percent }
 import ../rules/yards { Kind, Yards }
 import ./ground { Vec, direction, distance, ramp, still, tick_seconds }
 import ./jobs { Job }
@@ -25,6 +26,13 @@ pub data Sheep {
   // This is 0 when she's settled, and 1 in a panic.
   fright: F64 = 0.0,
   trouble: Trouble? = none,
+}
+
+pub fn Sheep.fright_percent(self) -> Percent {
+  claim if 0 <= @fright <= 1 { (F64(result) - @fright * 100).abs() <= 0.501 }
+  claim if @fright >= 0.71 { result >= 71 }
+
+  (@fright * 100).round().to_int_clamped(0, 100)
 }
 
 // What she has decided for this tick. She faces the way that she's going, unless `facing` says.

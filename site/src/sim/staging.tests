@@ -1,7 +1,7 @@
 // Helpers that set up a scene and let it play.
 import vectors { vec2 }
 import ../rules/gates { Gate }
-import ../rules/yards { Animal }
+import ../rules/yards { Animal, Kind }
 import ./ground { ticks_per_second, to_point }
 import ./old_hand
 import ./run { Run }
@@ -10,7 +10,11 @@ import ./sheep { Trouble }
 pub const far_away = (25.0, 14.5)
 
 pub fn ewes_at(spots: [(F64, F64)], hand: (F64, F64) = far_away) -> Run {
-  animals = spots.map(((x, y)) => Animal { kind: :ewe, spot: to_point(vec2(x, y)) })
+  sheep_at(:ewe, spots, hand)
+}
+
+pub fn sheep_at(kind: Kind, spots: [(F64, F64)], hand: (F64, F64)) -> Run {
+  animals = spots.map(((x, y)) => Animal { kind, spot: to_point(vec2(x, y)) })
   Run.staged(:house, animals, vec2(hand.0, hand.1))
 }
 
