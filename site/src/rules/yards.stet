@@ -27,13 +27,15 @@ pub fn Yards.leaf(self, gate: Gate) -> Segment { gate.leaf(@notch(gate)) }
 // All that an animal can't walk through: the fences, and each gate as it stands now.
 pub fn Yards.rails(self) -> List<Segment> { plan.fences + Gate.all.map(gate => @leaf(gate)) }
 
+pub spec fn Yards.is_clear(self, path: Segment) -> Bool {
+  (every fence in plan.fences { path.is_clear_of(fence) })
+    and (every gate: Gate { path.is_clear_of(@leaf(gate)) })
+}
+
 // Moves one animal in a straight line, or returns false if something is in the way.
 pub fn Yards.walk(edit self, index: Int, to: Point) -> Bool {
   require 0 <= index < @animals.size
-  spec path = Segment { from: old @animals[index].spot, to }
-  spec clears_fences = every fence in plan.fences { path.is_clear_of(fence) }
-  spec clears_gates = every gate: Gate { path.is_clear_of((old self).leaf(gate)) }
-  claim result == (clears_fences and clears_gates)
+  claim result == (old self).is_clear(Segment { from: old @animals[index].spot, to })
   claim if result {
     @animals[index] == Animal { kind: old @animals[index].kind, spot: to }
   } else {

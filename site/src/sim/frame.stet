@@ -24,8 +24,12 @@ pub type Frame {
   tips: List<Vec>,
   counts: List<Int>,
 }
+  // In every frame, live or replayed, the pen counts add up to the sheep that are drawn.
+  claim @counts.size == Pen.all.size and @counts.sum() == @figures.size
 
 pub fn Frame.new(yards: Yards, flock: [Sheep], hand: Hand, stress: Percent) -> Frame {
+  proved require flock.size == yards.animals.size
+
   Frame {
     figures: flock.map(it => Figure {
       tag: it.tag,

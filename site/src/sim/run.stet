@@ -1,10 +1,11 @@
 // One attempt at a job, advanced a tick at a time. The same orders always give the same run.
 import vectors { vec2 }
+import ../rules/gates { Gate }
 import ../rules/geometry { Segment }
-import ../rules/plan { pen_at, race_end }
+import ../rules/plan { Pen, pen_at, race_end }
 import ../rules/scoring { Score }
 import ../rules/stress { Gauge }
-import ../rules/yards { Animal, Yards }
+import ../rules/yards { Animal, Yards, count_in }
 import ./body
 import ./frame { Frame }
 import ./ground { Vec, meters, tick_seconds, ticks_per_second, to_point, to_vec }
@@ -14,7 +15,7 @@ import ./latches { Latches }
 import ./nerves
 import ./pens
 import ./race
-import ./sheep { Intent, Sheep, Surroundings }
+import ./sheep { Intent, Sheep, Surroundings, matches }
 
 // Every tick is kept for the replay, so a run can't go on for ever.
 pub const longest_minutes = 20
@@ -33,6 +34,7 @@ pub type Run {
   pub readonly ticks: Size = 0,
   ticks_sorted: Size = 0,
 }
+  claim matches(@flock, @yards.animals)
 
 pub fn Run.new(job: Job) -> Run { Run.staged(job, job.muster(), vec2(1.8, 2.0)) }
 
@@ -64,9 +66,30 @@ fn Run.surroundings(self) -> Surroundings {
   }
 }
 
-pub fn Run.frame(self) -> Frame { Frame(@yards, @flock, @hand, @stress.now) }
+pub fn Run.frame(self) -> Frame {
+  claim result.figures.size == @yards.animals.size
+  claim every i, animal in @yards.animals {
+    result.figures[i].kind == animal.kind and identical(result.figures[i].at, to_vec(animal.spot))
+  }
+
+  claim every pen: Pen { result.count(pen) == count_in(@yards.animals, pen) }
+
+  Frame(@yards, @flock, @hand, @stress.now)
+}
+
+spec fn may_become(before: Animal, after: Animal, yards: Yards) -> Bool {
+  after == before
+    or (after.kind == before.kind and yards.is_clear(Segment { from: before.spot, to: after.spot }))
+}
 
 pub fn Run.tick(edit self) {
+  // Each animal stays put, or takes one straight step that's clear of every fence and gate.
+  claim @yards.animals.size == old @yards.animals.size
+  claim every i, before in old @yards.animals { may_become(before, @yards.animals[i], @yards) }
+
+  // Fresh yards would have their gates shut without swinging, over any sheep that's in the way.
+  claim Yards.new never called
+
   // The stress is that of the most frightened sheep, and its peak is never forgotten.
   claim every sheep in @flock { sheep.fright_percent() <= @stress.now }
   claim @stress.now == 0 or any sheep in @flock { sheep.fright_percent() == @stress.now }
@@ -91,11 +114,25 @@ fn decide(sheep: Sheep, around: Surroundings) -> Intent {
 }
 
 fn Run.move_flock(edit self, rails: [Segment]) {
+  claim @yards.animals.size == old @yards.animals.size
+  claim every i, before in old @yards.animals { may_become(before, @yards.animals[i], old @yards) }
+  claim every gate: Gate { @yards.notch(gate) == (old @yards).notch(gate) }
+
   // They all make up their minds before any of them moves.
   around = @surroundings()
   intents = @flock.map(it => decide(it, around))
   reactions = List.filled_by(@flock.size, i => nerves.react(@flock[i], intents[i], around))
   for index, sheep in reactions {
+    invariant @yards.animals.size == old @yards.animals.size
+    invariant every gate: Gate { @yards.notch(gate) == (old @yards).notch(gate) }
+    invariant every i, before in old @yards.animals {
+      if i < index {
+        may_become(before, @yards.animals[i], old @yards)
+      } else {
+        @yards.animals[i] == before
+      }
+    }
+
     // She freezes for a tick before she turns back, so the film shows just what she saw.
     is_startled = sheep.trouble == :turnback and @flock[index].trouble != :turnback
     @flock[index] = sheep

@@ -1,8 +1,8 @@
 // One sheep, and what she knows of the world.
-import ../rules/plan { Pen }
+import ../rules/plan { Pen, pen_at }
 import ../rules/scoring { Percent }
-import ../rules/yards { Kind, Yards }
-import ./ground { Vec, direction, distance, ramp, still, tick_seconds }
+import ../rules/yards { Animal, Kind, Yards }
+import ./ground { Vec, direction, distance, ramp, still, tick_seconds, to_vec }
 import ./jobs { Job }
 import ./latches { Latches }
 
@@ -26,6 +26,15 @@ pub data Sheep {
   // This is 0 when she's settled, and 1 in a panic.
   fright: F64 = 0.0,
   trouble: Trouble? = none,
+}
+
+// Each sheep is the animal that the rules know, and stands where they've put her.
+pub spec fn matches(flock: [Sheep], animals: [Animal]) -> Bool {
+  flock.size == animals.size and every i, animal in animals {
+    flock[i].kind == animal.kind
+      and identical(flock[i].at, to_vec(animal.spot))
+      and flock[i].pen == pen_at(animal.spot)
+  }
 }
 
 pub fn Sheep.fright_percent(self) -> Percent {
