@@ -20,6 +20,11 @@ pub const race_gate_post = 19_000
 
 pub fn Gate.leaf(self, notch: Notch) -> Segment { leaves[Int(self)][notch] }
 
+// Yards.swing only looks at the ground that a leaf sweeps about a hinge that stays put.
+claim every gate: Gate {
+  every notch: Notch { gate.leaf(notch).from == gate.leaf(0).from }
+}
+
 const leaves: List<List<Segment>> = Gate.all.map(gate => {
   List.filled_by(last_notch + 1, notch => leaf_at(gate, F64(notch) / F64(last_notch)))
 })

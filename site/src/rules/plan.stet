@@ -64,7 +64,7 @@ fn is_in_race(x: Int, off_center: Int) -> Bool {
 // The yards are the same to the north and to the south of the race.
 pub fn mirrored(spot: Point) -> Point { point(spot.x, 2 * middle - spot.y) }
 
-fn fence_through(posts: [Point]) -> List<Segment> {
+pub fn fence_through(posts: [Point]) -> List<Segment> {
   List.filled_by(posts.size - 1, i => Segment { from: posts[i], to: posts[i + 1] })
 }
 

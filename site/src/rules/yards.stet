@@ -1,5 +1,6 @@
 // Where every animal and gate stands. No other file can write these fields, so however the sheep
 // behave, `walk` and `swing` are the only ways that anything moves.
+import ./enclosures { Enclosure, shut_at }
 import ./gates { Gate, Notch, last_notch }
 import ./geometry { Point, Segment }
 import ./plan { Pen, pen_at }
@@ -30,6 +31,20 @@ pub fn Yards.rails(self) -> List<Segment> { plan.fences + Gate.all.map(gate => @
 pub spec fn Yards.is_clear(self, path: Segment) -> Bool {
   (every fence in plan.fences { path.is_clear_of(fence) })
     and (every gate: Gate { path.is_clear_of(@leaf(gate)) })
+}
+
+spec fn Yards.is_shut(self, enclosure: Enclosure) -> Bool {
+  every gate: Gate {
+    if shut_at(enclosure, gate) is some(notch) { @notch(gate) == notch }
+  }
+}
+
+// No clear step leaves the yards, or gets into or out of a pen whose gates are shut.
+pub proof fn shut_gates_hold(yards: Yards, step: Segment, enclosure: Enclosure) {
+  require yards.is_clear(step) and yards.is_shut(enclosure)
+  claim enclosure.holds(step.to) == enclosure.holds(step.from)
+
+  enclosures.has_no_gaps(enclosure, step)
 }
 
 // Moves one animal in a straight line, or returns false if something is in the way.
