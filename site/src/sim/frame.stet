@@ -3,7 +3,7 @@ import ../rules/gates { Gate }
 import ../rules/plan { Pen }
 import ../rules/scoring { Percent }
 import ../rules/yards { Kind, Yards, count_in }
-import ./ground { Vec, to_vec }
+import ./ground { Vec, is_on_the_ground, to_vec }
 import ./hand { Hand }
 import ./sheep { Sheep, Trouble }
 
@@ -26,6 +26,7 @@ pub type Frame {
 }
   // In every frame, live or replayed, the pen counts add up to the sheep that are drawn.
   claim @counts.size == Pen.all.size and @counts.sum() == @figures.size
+  claim @tips.size == Gate.all.size
 
 pub fn Frame.new(yards: Yards, flock: [Sheep], hand: Hand, stress: Percent) -> Frame {
   proved require flock.size == yards.animals.size
@@ -51,9 +52,28 @@ pub fn Frame.tip(self, gate: Gate) -> Vec { @tips[Int(gate)] }
 
 pub fn Frame.count(self, pen: Pen) -> Int { @counts[Int(pen)] }
 
+// It's right to a millionth of a meter, for any two places that a Point can hold.
+spec fn is_part_way(at: Vec, from: Vec, to: Vec, part: F64) -> Bool {
+  is_near = (at.x - ((1 - part) * from.x + part * to.x)).abs() <= 1e-6
+    and (at.y - ((1 - part) * from.y + part * to.y)).abs() <= 1e-6
+  is_near or not (is_on_the_ground(from) and is_on_the_ground(to))
+}
+
 // A screen draws more often than the run ticks. In between, a sheep is drawn part of the way along
 // the very step that the rules allowed.
 pub fn Frame.toward(self, next: Frame, part: F64) -> Frame {
+  require 0 <= part <= 1 and @figures.size == next.figures.size
+  claim result.figures.size == next.figures.size
+  claim every i, figure in result.figures {
+    is_part_way(figure.at, @figures[i].at, next.figures[i].at, part)
+  }
+
+  claim every gate: Gate {
+    is_part_way(result.tip(gate), @tip(gate), next.tip(gate), part)
+  }
+
+  claim every pen: Pen { result.count(pen) == next.count(pen) }
+
   var between = copy next
   for index, edit figure in between.figures {
     figure.at = @figures[index].at.mix(figure.at, part)

@@ -13,7 +13,15 @@ pub const tick_seconds = 1.0 / F64(ticks_per_second)
 
 pub fn meters(millimeters: Int) -> F64 { F64(millimeters) / 1000 }
 
-pub fn to_vec(spot: Point) -> Vec { vec2(meters(spot.x), meters(spot.y)) }
+pub spec fn is_on_the_ground(at: Vec) -> Bool { at.x.abs() < 101 and at.y.abs() < 101 }
+
+pub fn to_vec(spot: Point) -> Vec {
+  claim is_on_the_ground(result)
+  claim (result.x * 1000 - F64(spot.x)).abs() <= 1e-6
+  claim (result.y * 1000 - F64(spot.y)).abs() <= 1e-6
+
+  vec2(meters(spot.x), meters(spot.y))
+}
 
 pub fn to_point(at: Vec) -> Point { point(to_millimeters(at.x), to_millimeters(at.y)) }
 
