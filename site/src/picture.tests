@@ -1,0 +1,113 @@
+// The picture has to show the fences, gates and sheep where the rules have them.
+import test_tabs { BrowserTab, css, wait }
+import vectors { vec2 }
+import ./driving { open_yards, pen_counts, place_of }
+import ./rules/gates { Gate }
+import ./rules/geometry { Point }
+import ./rules/plan { Pen, pen_at }
+import ./rules/yards { Yards }
+import ./sim/ground { Vec, distance }
+import ./sim/old_hand
+import ./sim/run { Run }
+
+with test_tabs
+
+// The yards at each tick of the old hand's run, worked out without the page or its frames.
+fn old_hands_run() -> List<Yards> {
+  var run = Run(:house)
+  var history: List<Yards> = [run.yards]
+  while not run.is_over() {
+    old_hand.work(edit run)
+    run.tick()
+    history.push(run.yards)
+  }
+
+  history
+}
+
+fn in_centimeters(spot: Point) -> Vec { vec2(F64(spot.x) / 10, F64(spot.y) / 10) }
+
+fn drawn_flock(tab: BrowserTab, yards: Yards) -> List<Vec> {
+  List.filled_by(yards.animals.size, i => {
+    (x, y) = place_of(tab, ".sheep.{yards.animals[i].kind.name}[data-tag='{i + 1}']")
+    vec2(x, y)
+  })
+}
+
+// Whether the whole flock is drawn the same part of the way from one tick to the next. The picture
+// rounds to a millimeter.
+fn is_between(drawn: [Vec], from: Yards, to: Yards) -> Bool {
+  List.filled_by(201, i => F64(i) / 200).any(part => {
+    for i, at in drawn {
+      (start, end) = (in_centimeters(from.animals[i].spot), in_centimeters(to.animals[i].spot))
+      if distance(at, start + (end - start) * part) > 0.11 { return false }
+    }
+
+    true
+  })
+}
+
+test "every fence has its rails drawn, and no others are, at work and in the replay" {
+  tab = open_yards()
+  tab.click("Start work")
+  if each(false, true) { tab.click("Finish and count") }
+  fences = plan.fences.map(it => "{it.from.x} {it.from.y}L{it.to.x} {it.to.y}").sorted()
+  for layer in [".fence", ".fence-top", ".fence-shadow"] {
+    path = tab.attribute(css(layer), "d") else panic("it has no path")
+    expect tab.is_visible(css(layer))
+    expect path.split('M').list()[1..].map(it => Text(it)).sorted() == fences
+  }
+}
+
+test "on the screen, the fences, the gates and the sheep are all to one scale" {
+  tab = open_yards()
+  picture = tab.bounding_box(css(".yards"))
+  pixels_per_cm = picture.width / 2700
+  first = in_centimeters(Run(:house).yards.animals[0].spot)
+  for (selector, center) in [
+    (".fence", vec2(1350.0, 750.0)),
+    ("[data-gate=race] .leaf-bar", vec2(1900.0, 750.0)),
+    ("[data-gate=lamb_return] .leaf-bar", vec2(900.0, 1300.0)),
+    ("[data-tag='1'] .fleece", first),
+  ] {
+    box = tab.bounding_box(css(selector))
+    drawn = vec2(box.x + box.width / 2 - picture.x, box.y + box.height / 2 - picture.y)
+    expect distance(drawn / pixels_per_cm, center) < 3
+  }
+}
+
+test "as the run goes on, each sheep is drawn on the step that she has just taken" {
+  history = old_hands_run()
+  tab = open_yards()
+
+  // At this rate, frames fall all over the time between two ticks.
+  tab.set_frame_rate(37)
+  tab.click("Watch the old hand")
+  for tick in 7..history.size by 7 {
+    wait(350ms)
+    drawn = drawn_flock(tab, history[0])
+
+    // The picture trails the run by up to a tick, and the run trails the clock by up to two frames.
+    expect [0, 1, 2].any(lag => is_between(drawn, history[tick - lag - 1], history[tick - lag]))
+  }
+}
+
+test "the replay has each sheep, gate and count just as the rules had them at that tick" {
+  history = old_hands_run()
+  tab = open_yards()
+  tab.click("Watch the old hand")
+  wait(45s)
+  expect tab.value("Replay position") == "{history.size - 1}"
+  for tick in 0..history.size by 13 {
+    tab.type("Replay position", "{tick}")
+    yards = history[tick]
+    expect drawn_flock(tab, yards) == yards.animals.map(it => in_centimeters(it.spot))
+    expect pen_counts(tab)
+      == Pen.all.map(pen => "{yards.animals.count(it => pen_at(it.spot) == pen)}")
+    for gate in Gate.all {
+      (post, tip) = (in_centimeters(yards.leaf(gate).from), in_centimeters(yards.leaf(gate).to))
+      expect tab.attribute(css("[data-gate={gate.name}] .leaf-bar"), "d")
+        == "M{post.x} {post.y}L{tip.x} {tip.y}"
+    }
+  }
+}
