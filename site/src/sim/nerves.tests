@@ -55,3 +55,30 @@ test "a fright makes the run rough, for a ewe or a lamb, and in any pen" {
   expect run.flock[0].pen == pen and run.flock[0].fright == 1
   expect run.score().peak_stress == 100 and not run.score().is_calm()
 }
+
+test "a lone sheep who's pinned on the fence beside an open gate isn't in a queue" {
+  var run = ewes_at([(8.6, 11.0)], hand: (7.6, 10.9))
+  open(edit run, [:yard])
+  expect troubles_within(edit run, 3) == [:jam(:fence)]
+}
+
+test "opening the gate on a lone sheep's jam doesn't turn it into a queue" {
+  var run = ewes_at([(18.0, 7.5)], hand: (17.0, 9.0))
+  play(edit run, 4)
+  open(edit run, [:race])
+  expect troubles_within(edit run, 6) == [:jam(:shut_gate)]
+  expect run.flock[0].pen == :ewes and run.flock[0].trouble is none
+}
+
+test "a sheep who's pressed at the yard gate is jammed by it while it's shut" {
+  var run = ewes_at([(8.0, 7.5)], hand: (6.5, 7.5))
+  expect troubles_within(edit run, 3) == [:balk, :jam(:shut_gate)]
+}
+
+test "once the race gate is open, only the sheep behind the leader is in a queue" {
+  var run = ewes_at([(18.0, 7.5), (17.0, 7.5)], hand: (16.5, 8.6))
+  play(edit run, 4)
+  open(edit run, [:race])
+  run.tick()
+  expect run.flock[0].trouble == :jam(:shut_gate) and run.flock[1].trouble == :jam(:queue)
+}

@@ -109,7 +109,7 @@ fn must_wait_her_turn(sheep: Sheep, around: Surroundings) -> Bool {
 }
 
 // Two sheep who are shoving from behind are enough to wedge the leaders in the mouth of the race.
-fn is_wedged(flock: [Sheep]) -> Bool {
+pub fn is_wedged(flock: [Sheep]) -> Bool {
   flock.count(it => it.pen == :forcing and it.trouble == :jam(:queue)) >= 2
 }
 

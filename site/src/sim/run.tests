@@ -2,7 +2,8 @@ import random
 import ../rules/gates { Gate }
 import ../rules/plan { Pen }
 import ./film { Film }
-import ./ground { direction }
+import ./ground { direction, distance, distance_to }
+import ./sheep { Obstacle }
 import ./staging { ewes_at, hand_over, open, play }
 
 // Says which moves the yards allow, without looking at their geometry.
@@ -93,6 +94,44 @@ test "whenever the debrief says that she was ahead of a shoulder, she was" {
   for incident in film.incidents.filter(it => it.trouble == :turnback) {
     expect (incident.hand - incident.sheep.at).dot(incident.sheep.heading) > 0.25
   }
+}
+
+table gate_out_of(pen: Pen) -> Gate {
+  :holding          => :yard
+  :forcing or :race => :race
+  :ewes             => :ewe_return
+  :lambs            => :lamb_return
+}
+
+fn leaf_in(frame: Frame, gate: Gate) -> Segment {
+  Segment { from: gate.leaf(0).from, to: to_point(frame.tip(gate)) }
+}
+
+test "whatever the debrief blames for a jam is there in the replay, and so is she" {
+  set_time_limit(120s)
+  job = each(Job.all)
+  var blamed = Set<Obstacle>()
+  for seed in 0..15 {
+    var run = Run(job)
+    film = run_amok(edit run, u32(seed), [:yard, :race])
+    for incident in film.incidents {
+      :jam(obstacle) = incident.trouble else continue
+      _ = blamed.add(obstacle)
+      (frame, jammed) = (film.frames[incident.first_tick], incident.sheep)
+      expect incident.hand == frame.hand.at and distance(frame.hand.at, jammed.at) < job.flight_zone
+
+      has_company = frame.figures.any(it => it.tag != jammed.tag and distance(it.at, jammed.at) < 2)
+      rails = plan.fences + Gate.all.map(gate => leaf_in(frame, gate))
+      way_out = gate_out_of(jammed.pen)
+      match obstacle {
+        :queue => expect has_company
+        :fence => expect has_company or rails.any(rail => distance_to(rail, jammed.at) < 1.2)
+        :shut_gate => expect leaf_in(frame, way_out) != way_out.leaf(gates.last_notch)
+      }
+    }
+  }
+
+  expect blamed.size == Obstacle.all.size
 }
 
 test "a whole penful can be brought back calmly" {

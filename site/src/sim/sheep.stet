@@ -110,7 +110,7 @@ fn Sheep.is_nudged_by(self, other: Sheep, ahead: Vec) -> Bool {
   can_follow(other.pen, @pen) and distance(@at, other.at) < 1.25 and is_behind
 }
 
-table can_follow(from: Pen, into: Pen) -> Bool {
+pub table can_follow(from: Pen, into: Pen) -> Bool {
   :holding | :forcing => true
   :forcing | :race    => true
   else                => from == into
