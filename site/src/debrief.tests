@@ -1,4 +1,4 @@
-import test_tabs { css, wait }
+import test_tabs { BrowserTab, css, wait }
 import ./driving { charge_the_flock, figures, open_yards, pen_counts, place_of }
 
 with test_tabs
@@ -72,13 +72,54 @@ test "a jam is replayed up to the moment that she pressed them on a shut gate" {
   expect tab.texts(css(".readout b")) == ["0:12"] and tab.count(css(".spotlight")) == 0
 }
 
+// Replays an incident, and returns what she's told after how far off she stood.
+fn cause_told(tab: BrowserTab, number: Int) -> Text {
+  tab.click(css(".incidents li:nth-child({number}) button"))
+  wait(4s)
+  [x, y] = ["cx", "cy"].filter_map(name => (try tab.attribute(css(".subject"), name)).to_float())
+    else panic("no sheep is ringed")
+  hand = place_of(tab, ".hand")
+  meters = (hand.0 - x).hypot(hand.1 - y) / 100
+  [kind] = ["ewe", "lamb"].filter(
+    it => tab.count(css(".sheep.{it}[transform='translate({x} {y})']")) == 1
+  ) else panic("the ring isn't on a sheep")
+  told = tab.texts(css(".incidents p")).join("")
+  stood = "You stood {meters.to_fixed(1)} m from this {kind}, "
+  expect told.starts_with(stood)
+  told.replace(stood, "")
+}
+
+test "a jam at a shut gate and the queue once it's opened are each given their own cause" {
+  tab = open_yards()
+  charge_the_flock(tab)
+  expect tab.has_text(css(".boss"), "That gate’s shut")
+  tab.press("2")
+  wait(3s)
+  expect tab.has_text(css(".boss"), "They only fit one at a time")
+
+  tab.click("Finish and count")
+  expect cause_told(tab, 1) == "with a shut gate ahead of her. Open the way before you press."
+  expect tab.count(css(".shut-gate")) == 1
+  expect cause_told(tab, 2) == "while others blocked her way. Step back, and let the leaders clear."
+  expect tab.count(css(".shut-gate")) == 0 and tab.texts(css(".readout b")) == ["0:13"]
+}
+
+test "a jam on a fence isn't blamed on a gate or a queue" {
+  tab = open_yards()
+  driving.corner_the_flock(tab)
+  expect tab.has_text(css(".boss"), "pinned on the fence")
+  tab.click("Finish and count")
+  expect cause_told(tab, 1) == "and she was hemmed in. Back off, and come in from another side."
+  expect tab.count(css(".shut-gate, .shoulder")) == 0
+}
+
 test "a turnback shows her ahead of the shoulder, and is gone from the next run" {
   tab = open_yards()
   driving.head_off_the_race(tab)
   tab.click("Finish and count")
   expect tab.texts(css(".incidents b")) == ["Turnback in the race"]
-  tab.click(css(".incidents button"))
-  wait(4s)
+  expect cause_told(tab, 1)
+    == "ahead of her shoulder, so she turned back. Stay behind that line to send her on."
   (hand, ewe) = (place_of(tab, ".hand"), place_of(tab, ".sheep[data-tag='9']"))
   meters = (hand.0 - ewe.0).hypot(hand.1 - ewe.1) / 100
   expect hand.0 > ewe.0 + 25

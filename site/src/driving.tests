@@ -36,6 +36,17 @@ pub fn charge_the_flock(tab: BrowserTab) {
   wait(3s)
 }
 
+// With every gate shut, she runs the house mob onto the holding yard's south fence.
+pub fn corner_the_flock(tab: BrowserTab) {
+  hold(tab, "right", 2s)
+  for _ in 0..8 {
+    hold(tab, "down", 500ms)
+    wait(500ms)
+  }
+
+  wait(2s)
+}
+
 // She fills the race against its shut gate, and then goes round to stand ahead of the leader.
 pub fn head_off_the_race(tab: BrowserTab) {
   tab.press("1")
