@@ -57,6 +57,8 @@ test "a jam is replayed up to the moment that she pressed them on a shut gate" {
   tab = open_yards()
   charge_the_flock(tab)
   tab.click("Finish and count")
+  expect tab.texts(css(".tally td")).join(",")
+    == "Holding yard,0,0,Forcing pen,5,4,Race,0,0,Ewe pen,0,0,Lamb pen,0,0"
   expect tab.texts(css(".incidents :is(time, b)")) == ["0:10", "Jam in the forcing pen"]
   tab.click(css(".incidents button"))
   expect tab.texts(css(".readout b")) == ["0:07"] and tab.count(css(".spotlight")) == 0

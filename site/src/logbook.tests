@@ -1,5 +1,5 @@
 import test_tabs { BrowserTab, css, wait }
-import ./driving { ease_them_through, open_yards }
+import ./driving { ease_them_through, hold, open_yards }
 
 with test_tabs
 
@@ -53,4 +53,42 @@ test "the old hand's run isn't entered, and nor is one that sorted nothing" {
   tab.click("Start work")
   tab.click("Finish and count")
   expect tab.is_visible(nothing_yet)
+}
+
+test "frightening sheep who are already sorted puts her run below a slower, poorer, calm one" {
+  tab = open_yards()
+  fill_logbook(tab, [entry("house", 1, 1200, 70)])
+  ease_them_through(tab)
+  expect tab.count(css(".stress .danger")) == 0
+
+  // She follows them into the ewe pen, and holds them on its east fence.
+  hold(tab, "up", 1.9s)
+  hold(tab, "right", 3.2s)
+  wait(15s)
+  expect tab.count(css(".stress .danger")) == 1
+  tab.click("Finish and count")
+  expect tab.is_visible("Too rough") and tab.is_visible("It’s number 2 of 2 in your logbook.")
+  tab.reload()
+  expect rows(tab) == ["1 | 70% | 1 of 9 | 20:00", "2 | 100% Over | 5 of 9 | 1:46"]
+}
+
+test "two tabs that work at the same time both have their runs entered" {
+  set_time_limit(120s)
+  (first, second) = (open_yards(), open_yards())
+  ease_them_through(first)
+  ease_them_through(second)
+  first.click("Finish and count")
+  second.click("Finish and count")
+  expect first.is_visible("It’s number 2 of 2 in your logbook.")
+  expect second.is_visible("It’s number 1 of 2 in your logbook.")
+}
+
+test "a logbook that can't be read is set aside, and a new one is begun" {
+  tab = open_yards()
+  fill_logbook(tab, [entry("house", 9, 20, 101)])
+  unread = tab.stored(:local, "logbook")
+  expect tab.is_visible(nothing_yet)
+  ease_them_through(tab)
+  tab.click("Finish and count")
+  expect rows(tab).size == 1 and tab.stored(:local, "logbook.unread") == unread
 }

@@ -2,14 +2,19 @@
 import fields
 import extra/data_table
 import ../rules/plan { Pen }
-import ../rules/yards { Animal, count_in }
+import ../rules/yards { Animal, count_in, counts_add_up }
 
 data PenCount { pen: Text, ewes: Int, lambs: Int }
 PenCount is fields.Fields
 
 fn count_pens(animals: [Animal]) -> List<PenCount> {
+  claim result.sum(row => row.ewes) == animals.count(it => it.kind == :ewe)
+  claim result.sum(row => row.lambs) == animals.count(it => it.kind == :lamb)
+
   ewes = animals.filter(it => it.kind == :ewe)
   lambs = animals.filter(it => it.kind == :lamb)
+  proof counts_add_up(ewes)
+  proof counts_add_up(lambs)
   Pen.all.map(pen => PenCount {
     pen: pen.title,
     ewes: count_in(ewes, pen),

@@ -17,6 +17,13 @@ pub fn enter(job: Job, score: Score) {
 }
 
 // A job's runs, best first.
-pub fn standings(job: Job) -> List<Score> {
-  ranked(@logbook.value.entries.filter(it => it.job == job).map(it => it.score))
+pub fn standings(job: Job) -> List<Score> { best_first(@logbook.value.entries, job) }
+
+fn best_first(entries: [Entry], job: Job) -> List<Score> {
+  claim is_permutation(result, entries.filter(it => it.job == job).map(it => it.score))
+  claim every lower in 0..result.size {
+    every higher in 0..lower { result[higher].is_calm() or not result[lower].is_calm() }
+  }
+
+  ranked(entries.filter(it => it.job == job).map(it => it.score))
 }
