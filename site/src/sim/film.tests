@@ -1,7 +1,7 @@
 import vectors { vec2 }
 import ./ground { distance }
 import ./run { Run }
-import ./sheep { shoulder }
+import ./sheep { Sheep, shoulder }
 import ./staging { ewes_at, open }
 
 fn shoot(edit film: Film, edit run: Run, seconds: Int) {
@@ -27,6 +27,15 @@ test "a jam is one incident until she steps back, and another when she steps in 
   expect film.incidents.map(it => it.first_tick / ticks_per_second) == [1, 11]
   expect film.frames[film.tensest_tick()].stress == run.stress.peak
   expect film.stress_outline(7).max() == Int(run.stress.peak) and film.stress_outline(7).size == 7
+}
+
+test "jams in two pens at once are two incidents" {
+  run = ewes_at([(25.6, 7.0), (25.6, 8.0), (24.6, 7.0)])
+  var film = Film(run.frame())
+  jammed = run.flock.map(it => Sheep { ..it, trouble: Trouble.jam(:fence) })
+  film.record(Frame(run.yards, jammed, run.hand, 0))
+  expect film.incidents.map(it => (it.sheep.pen, it.trouble, it.tags.size))
+    == [(:ewes, :jam(:fence), 2), (:lambs, :jam(:fence), 1)]
 }
 
 test "a turnback keeps the moment at which she stood ahead of the shoulder" {

@@ -87,6 +87,13 @@ test "a run that's left alone ends after twenty minutes" {
   expect run.is_over() and run.score().unsorted == 1
 }
 
+test "a run ends by itself only when every animal is in the right pen" {
+  (last, is_over) = each(((22.0, 3.0), true), ((23.0, 11.0), false), ((5.0, 7.0), false))
+  var run = ewes_at([(23.0, 4.0), last])
+  play(edit run, 5)
+  expect run.is_over() == is_over
+}
+
 test "whenever the debrief says that she was ahead of a shoulder, she was" {
   set_time_limit(120s)
   var run = Run(each(Job.all))
@@ -132,6 +139,30 @@ test "whatever the debrief blames for a jam is there in the replay, and so is sh
   }
 
   expect blamed.size == Obstacle.all.size
+}
+
+test "the debrief leaves out no jam or turnback, of any sheep in any pen" {
+  set_time_limit(120s)
+  var troubled_pens = Set<Pen>()
+  for seed in 0..15 {
+    var run = Run(:house)
+
+    // The old hand gets further each time, so that there are sheep to upset in every pen.
+    hand_over(edit run, 2 * seed)
+    film = run_amok(edit run, u32(seed), [:yard, :race])
+    for tick, frame in film.frames[1..] {
+      for figure in frame.figures.filter(it => it.trouble is some(:jam(_) | :turnback)) {
+        _ = troubled_pens.add(figure.pen)
+        expect film.incidents.any(it => {
+          it.trouble == figure.trouble
+            and it.tags.has(figure.tag)
+            and it.first_tick <= tick + 1 <= it.last_tick
+        })
+      }
+    }
+  }
+
+  expect troubled_pens.size == Pen.all.size
 }
 
 test "a whole penful can be brought back calmly" {
