@@ -21,9 +21,20 @@ test "lambs who are let into the ewe pen are counted as wrong" {
   tab = open_yards()
   driving.ease_them_through(tab)
   expect tab.has_text(css(".boss"), "stray in the wrong pen") and tab.count(css(".stray")) == 4
+  expect figures(tab) == ["5 of 9", "4", "1:26"]
   tab.click("Finish and count")
   expect tab.is_visible("Calm, with strays") and figures(tab) == ["5 of 9", "4", "1:26"]
   expect tab.texts(css(".tally td"))[9..].join(",") == "Ewe pen,5,4,Lamb pen,0,0"
+}
+
+test "ewes who are let into the lamb pen are counted as wrong" {
+  tab = open_yards()
+  tab.press("space")
+  driving.ease_them_through(tab)
+  expect tab.count(css(".ewe .stray")) == 5 and tab.count(css(".lamb .stray")) == 0
+  tab.click("Finish and count")
+  expect figures(tab) == ["4 of 9", "5", "1:26"]
+  expect tab.texts(css(".tally td"))[9..].join(",") == "Ewe pen,0,0,Lamb pen,5,4"
 }
 
 test "a run that's finished before anything happens still has a debrief" {

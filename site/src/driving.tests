@@ -74,3 +74,14 @@ pub fn ease_them_through(tab: BrowserTab) {
     wait(2.8s)
   }
 }
+
+// She edges a mob through for this long, and swings the sorting gate whenever its button warns her.
+pub fn sort_by_the_warning(tab: BrowserTab, seconds: Int) {
+  tab.press("1")
+  tab.press("2")
+  hold(tab, "down", 2.5s)
+  for fifth in 0..5 * seconds {
+    if tab.count(css(".wrong-way")) > 0 { tab.press("space") }
+    if fifth % 15 == 0 { hold(tab, "right", 200ms) } else { wait(200ms) }
+  }
+}

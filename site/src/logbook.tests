@@ -1,5 +1,5 @@
 import test_tabs { BrowserTab, css, wait }
-import ./driving { ease_them_through, hold, open_yards }
+import ./driving { ease_them_through, figures, hold, open_yards, sort_by_the_warning }
 
 with test_tabs
 
@@ -91,4 +91,29 @@ test "a logbook that can't be read is set aside, and a new one is begun" {
   ease_them_through(tab)
   tab.click("Finish and count")
   expect rows(tab).size == 1 and tab.stored(:local, "logbook.unread") == unread
+}
+
+test "a run of hers that ends by itself is entered, below an earlier one that it ties with" {
+  set_time_limit(120s)
+  tab = open_yards()
+  sort_by_the_warning(tab, 84)
+  expect tab.is_visible("Calm and clean") and tab.is_visible("It’s number 1 of 1 in your logbook.")
+  tab.reload()
+  [first] = rows(tab) else panic("there should be just one")
+  sort_by_the_warning(tab, 84)
+  expect rows(tab) == [first, "2 This run" + (first.strip_prefix("1") else "")]
+}
+
+test "a run that's only partly sorted is entered, under its own job" {
+  set_time_limit(120s)
+  tab = open_yards()
+  tab.click("Weaning day")
+  sort_by_the_warning(tab, 45)
+  at_work = figures(tab)
+  tab.click("Finish and count")
+  expect tab.is_visible("Calm, but unfinished") and figures(tab) == at_work
+  expect rows(tab).size == 1 and rows(tab)[0].ends_with("{at_work[0]} | 0:47")
+  tab.click("Back to the yards")
+  tab.click("House mob")
+  expect tab.is_visible(nothing_yet)
 }
