@@ -1,5 +1,5 @@
 import test_tabs { BrowserTab, css, wait }
-import ./driving { charge_the_flock, figures, open_yards, pen_counts, place_of }
+import ./driving { charge_the_flock, figures, open_yards, pen_counts, place_of, turn_of }
 
 with test_tabs
 
@@ -85,12 +85,17 @@ test "a jam is replayed up to the moment that she pressed them on a shut gate" {
   expect tab.texts(css(".readout b")) == ["0:12"] and tab.count(css(".spotlight")) == 0
 }
 
+fn ringed_place(tab: BrowserTab) -> (F64, F64) {
+  [x, y] = ["cx", "cy"].filter_map(name => (try tab.attribute(css(".subject"), name)).to_float())
+    else panic("no sheep is ringed")
+  (x, y)
+}
+
 // Replays an incident, and returns what she's told after how far off she stood.
 fn cause_told(tab: BrowserTab, number: Int) -> Text {
   tab.click(css(".incidents li:nth-child({number}) button"))
   wait(4s)
-  [x, y] = ["cx", "cy"].filter_map(name => (try tab.attribute(css(".subject"), name)).to_float())
-    else panic("no sheep is ringed")
+  (x, y) = ringed_place(tab)
   hand = place_of(tab, ".hand")
   meters = (hand.0 - x).hypot(hand.1 - y) / 100
   [kind] = ["ewe", "lamb"].filter(
@@ -124,6 +129,10 @@ test "a jam on a fence isn't blamed on a gate or a queue" {
   tab.click("Finish and count")
   expect cause_told(tab, 1) == "and she was hemmed in. Back off, and come in from another side."
   expect tab.count(css(".shut-gate, .shoulder")) == 0
+
+  // The arrow shows her being sent straight away from the hand.
+  ((x, y), hand) = (ringed_place(tab), place_of(tab, ".hand"))
+  expect turn_of(tab, ".spotlight > g").is_near((y - hand.1).atan2(x - hand.0).to_degrees(), 0.2)
 }
 
 test "a turnback shows her ahead of the shoulder, and is gone from the next run" {
@@ -137,6 +146,11 @@ test "a turnback shows her ahead of the shoulder, and is gone from the next run"
   meters = (hand.0 - ewe.0).hypot(hand.1 - ewe.1) / 100
   expect hand.0 > ewe.0 + 25
   expect tab.attribute(css(".shoulder"), "transform") == "translate({ewe.0 + 25} {ewe.1}) rotate(0)"
+
+  // She faces east, give or take her waddle, and the half that's marked as ahead is the east one.
+  expect turn_of(tab, ".sheep[data-tag='9'] > g").abs() <= 6
+  expect tab.attribute(css(".ahead"), "d") == "M0-370A370 370 0 0 1 0 370"
+  expect tab.attribute(css(".behind"), "d") == "M0-370A370 370 0 0 0 0 370"
   expect tab.texts(css(".spotlight text")) == ["{meters.to_fixed(1)} m, ahead of her shoulder"]
 
   tab.click(css(".incidents button"))

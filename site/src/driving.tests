@@ -16,6 +16,13 @@ pub fn place_of(tab: BrowserTab, selector: Str) -> (F64, F64) {
   (x, y)
 }
 
+// How far something is turned from facing east, in degrees clockwise.
+pub fn turn_of(tab: BrowserTab, selector: Str) -> F64 {
+  transform = tab.attribute(css(selector), "transform") else panic("it has no transform")
+  (_, some(angle)) = transform.cut_text("rotate(") else panic("it isn't turned")
+  angle.replace(")", "").to_float() else panic("its turn isn't last")
+}
+
 pub fn figures(tab: BrowserTab) -> List<Text> { tab.texts(css(".figures dd")) }
 
 pub fn pen_counts(tab: BrowserTab) -> List<Text> { tab.texts(css(".pen-count")) }

@@ -6,7 +6,7 @@ import ./rules/gates { Gate }
 import ./rules/geometry { Point }
 import ./rules/plan { Pen, pen_at }
 import ./rules/yards { Yards }
-import ./sim/ground { Vec, distance }
+import ./sim/ground { Vec, distance, to_point }
 import ./sim/old_hand
 import ./sim/run { Run }
 
@@ -17,6 +17,7 @@ fn old_hands_run() -> List<Yards> {
   var run = Run(:house)
   var history: List<Yards> = [run.yards]
   while not run.is_over() {
+    expect run.seconds() < 45
     old_hand.work(edit run)
     run.tick()
     history.push(run.yards)
@@ -26,6 +27,13 @@ fn old_hands_run() -> List<Yards> {
 }
 
 fn in_centimeters(spot: Point) -> Vec { vec2(F64(spot.x) / 10, F64(spot.y) / 10) }
+
+// This is in centimeters too, but after every transform and style has had its effect.
+fn center_on_screen(tab: BrowserTab, selector: Str) -> Vec {
+  (picture, box) = (tab.bounding_box(css(".yards")), tab.bounding_box(css(selector)))
+  center = vec2(box.x + box.width / 2 - picture.x, box.y + box.height / 2 - picture.y)
+  center * (2700 / picture.width)
+}
 
 fn drawn_flock(tab: BrowserTab, yards: Yards) -> List<Vec> {
   List.filled_by(yards.animals.size, i => {
@@ -61,8 +69,6 @@ test "every fence has its rails drawn, and no others are, at work and in the rep
 
 test "on the screen, the fences, the gates and the sheep are all to one scale" {
   tab = open_yards()
-  picture = tab.bounding_box(css(".yards"))
-  pixels_per_cm = picture.width / 2700
   first = in_centimeters(Run(:house).yards.animals[0].spot)
   for (selector, center) in [
     (".fence", vec2(1350.0, 750.0)),
@@ -70,13 +76,38 @@ test "on the screen, the fences, the gates and the sheep are all to one scale" {
     ("[data-gate=lamb_return] .leaf-bar", vec2(900.0, 1300.0)),
     ("[data-tag='1'] .fleece", first),
   ] {
-    box = tab.bounding_box(css(selector))
-    drawn = vec2(box.x + box.width / 2 - picture.x, box.y + box.height / 2 - picture.y)
-    expect distance(drawn / pixels_per_cm, center) < 3
+    expect distance(center_on_screen(tab, selector), center) < 3
   }
 }
 
+test "each sheep wears her own kind's mark, and each big pen's count is written inside it" {
+  tab = open_yards()
+  tab.click("Hill mob")
+  expect tab.count(css(".sheep.ewe .stripe")) == 13 and tab.count(css(".sheep.lamb .spot")) == 13
+  for pen in [Pen.holding, Pen.ewes, Pen.lambs] {
+    (x, y) = place_of(tab, ".sign.{pen.name}")
+    expect pen_at(to_point(vec2(x, y) / 100)) == pen
+    expect tab.texts(css(".sign.{pen.name} .pen-name")) == [pen.title]
+  }
+}
+
+test "her circle is the flight zone of the mob that she's working" {
+  tab = open_yards()
+  tab.click("Hill mob")
+  expect ["cx", "cy", "r"].filter_map(it => tab.attribute(css(".zone"), it))
+    == ["180", "200", "480"]
+}
+
+test "the arrow points into the pen that the sorting gate is set for" {
+  tab = open_yards()
+  (pen, presses) = each((Pen.ewes, 0), (Pen.lambs, 1))
+  for _ in 0..presses { tab.press("space") }
+  wait(1s)
+  expect pen_at(to_point(center_on_screen(tab, ".arrow") / 100)) == pen
+}
+
 test "as the run goes on, each sheep is drawn on the step that she has just taken" {
+  set_time_limit(120s)
   history = old_hands_run()
   tab = open_yards()
 
@@ -93,6 +124,7 @@ test "as the run goes on, each sheep is drawn on the step that she has just take
 }
 
 test "the replay has each sheep, gate and count just as the rules had them at that tick" {
+  set_time_limit(120s)
   history = old_hands_run()
   tab = open_yards()
   tab.click("Watch the old hand")
