@@ -53,15 +53,17 @@ pub proof fn has_no_gaps(enclosure: Enclosure, step: Segment) {
   require enclosure.is_clear_of_gateways(step)
   claim enclosure.holds(step.to) == enclosure.holds(step.from)
 
+  // The step is clear of a closed ring, so the ring's count is the same at both of its ends.
   ring = rings[Int(enclosure)]
   ring_lies_on_rails(enclosure, step)
-  prove winding.is_joined(ring) and ring[0].from == ring[ring.size - 1].to by { cases enclosure }
+  prove winding.is_joined(ring) and ring[0].from == ring[ring.size - 1].to
   winding.changes_only_at_the_ends(step, ring)
   prove every rail in ring { is_off(step.from, rail) and is_off(step.to, rail) } by {
     winding.end_is_off(step, step.from, rail)
-    winding.end_is_off(step, step.to, rail)
+    winding.end_is_off(step, step.to, rail)  // The same goes for either end.
   }
 
+  // And at each end, that count says whether the enclosure holds it.
   ring_goes_round(enclosure, step.from)
   ring_goes_round(enclosure, step.to)
 }

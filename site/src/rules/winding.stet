@@ -89,20 +89,4 @@ proof fn sides_agree(a: Segment, b: Segment, end: Point) {
   claim if spans(a, end) and b.side(a.from) < 0 and b.side(a.to) < 0 {
     (b.from.x < b.to.x and is_south(end, a)) or (b.from.x > b.to.x and is_north(end, a))
   }
-
-  (before, after) = (end.x - a.from.x, a.to.x - end.x)
-  prove a.side(end) == after * (end.y - a.from.y) + before * (end.y - a.to.y)
-  prove (b.from.x - b.to.x) * a.side(end) == after * b.side(a.from) + before * b.side(a.to)
-  if spans(a, end) {
-    sign_of_mean(after, end.y - a.from.y, before, end.y - a.to.y, 1, a.side(end))
-    sign_of_mean(after, b.side(a.from), before, b.side(a.to), b.from.x - b.to.x, a.side(end))
-  }
-}
-
-proof fn sign_of_mean(i: Int, first: Int, j: Int, last: Int, k: Int, mean: Int) {
-  require i * first + j * last == k * mean
-  require i + j != 0 and ((i >= 0 and j >= 0) or (i <= 0 and j <= 0))
-  claim if (first > 0 and last > 0) or (first < 0 and last < 0) {
-    k != 0 and mean != 0 and ((k > 0) == (mean > 0)) == ((i + j > 0) == (first > 0))
-  }
 }

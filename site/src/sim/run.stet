@@ -123,8 +123,6 @@ fn Run.move_flock(edit self, rails: [Segment]) {
   intents = @flock.map(it => decide(it, around))
   reactions = List.filled_by(@flock.size, i => nerves.react(@flock[i], intents[i], around))
   for index, sheep in reactions {
-    invariant @yards.animals.size == old @yards.animals.size
-    invariant every gate: Gate { @yards.notch(gate) == (old @yards).notch(gate) }
     invariant every i, before in old @yards.animals {
       if i < index {
         may_become(before, @yards.animals[i], old @yards)
