@@ -25,25 +25,30 @@ A run ends when every animal is in the right pen, when you finish it, or after 2
 
 ## The rules that it keeps
 
-The proofs are in site/src/rules.
+The rules are proved in site/src/rules, and carried through a run and its frames by the claims in sim/run.stet and sim/frame.stet. No proof says what the page draws, so tests read that back.
 
 **Sheep never pass through fences.** An animal is a point for this rule, so wool may overlap a rail in the picture.
-- Proved: a step is taken just when it's clear of every fence and gate, and a clear step has no point in common with any of them. A gate never swings over an animal. No other code can move either.
-- Only tested: that the fences have no gaps, so sheep change pens only by an open gate, and that the picture follows those positions.
+- Proved: a step is taken just when it's clear of every fence and gate, and a clear step has no point in common with any of them. In each tick, an animal stays put or takes one such step. A gate never swings over an animal.
+- Proved: the fences have no gaps. No step leaves the yards, or gets into or out of a pen except by one of its own gateways, and none does while its gates are shut. The forcing pen and the race have no gate between them, so for this they're one pen, as far as the race gate.
+- Proved: a frame has each sheep where the rules put her, and one that's mixed from two frames has her on the line between her two places, to a millionth of a meter.
+- Checked on every call: that a mix is from 0 to 1, and of two frames that have as many sheep.
+- Only tested: that each mob starts inside the holding yard, that the page mixes one tick with the next, and that it draws every fence, gate and sheep where the rules have them.
+- Not checked: between two ticks, a swinging gate and a sheep are drawn moving together, where the rules move one and then the other.
 
 **The pen counts always add up to the flock.**
-- Proved: the five counts add up to the number of animals, wherever they stand, and no step or swing loses or adds one.
-- Only tested: that the pens' borders lie on the fences, and that the page shows those counts.
+- Proved: no tick loses an animal, adds one or changes its kind. A tick's frame counts the animals in each pen, and in every frame the five counts add up to its sheep. Between two ticks, they're those of the later one. The final count adds up to the ewes, and to the lambs.
+- Only tested: where the forcing pen ends and the race begins, and that the page shows each count against the right pen.
 
 **Each animal is judged by the pen where it ends up.**
-- Proved: a ewe in the ewe pen or a lamb in the lamb pen is right, one in the other's pen is wrong, and the rest are unsorted. A score counts each animal once.
-- Only tested: that a run is scored from its last positions.
+- Proved: a run's score goes by where its animals stand now. A ewe in the ewe pen or a lamb in the lamb pen is right, one in the other's pen is wrong, and the rest are unsorted. Each is counted once, and those two pens' borders lie on their fences and gateways.
+- Only tested: when a run ends, and that the debrief and the logbook are given its last score.
 
 **A calm, slow run always outranks a fast one that exceeded the stress limit.**
-- Proved: ranking loses no run, and never puts one that went over the limit above one that didn't. The peak is at least every fright that's been recorded, and never falls.
-- Only tested: that the frights are recorded, that a score is given the peak, and that the logbook shows that order.
+- Proved: after each tick, the stress is the worst fright of any sheep in any pen, to the nearest percent. A run's score has the highest that it has been, so a run in which any sheep reached 71% isn't calm.
+- Proved: a job's standings have just the runs that were entered for it, and never one that went over the limit above one that didn't.
+- Only tested: that a run is entered once, under its own job, and that the logbook shows that order.
 
-How the sheep behave, the boss's advice, finding jams and turnbacks, the replay and the controls are only tested. That includes finishing every job calmly with all of it sorted. The sheep are a game's model, and weren't measured against real ones.
+How the sheep behave, what frightens them, the boss's advice, the replay and the controls are only tested. That includes finishing every job calmly with all of it sorted. So is the debrief: that it misses no jam or turnback, and that the shut gate, queue, fence or shoulder that it blames is really there. The sheep are a game's model, and weren't measured against real ones.
 
 ## The code
 
