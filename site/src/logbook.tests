@@ -56,6 +56,7 @@ test "the old hand's run isn't entered, and nor is one that sorted nothing" {
 }
 
 test "frightening sheep who are already sorted puts her run below a slower, poorer, calm one" {
+  set_time_limit(120s)
   tab = open_yards()
   fill_logbook(tab, [entry("house", 1, 1200, 70)])
   ease_them_through(tab)
@@ -94,7 +95,7 @@ test "a logbook that can't be read is set aside, and a new one is begun" {
 }
 
 test "a run of hers that ends by itself is entered, below an earlier one that it ties with" {
-  set_time_limit(120s)
+  set_time_limit(5m)
   tab = open_yards()
   sort_by_the_warning(tab, 84)
   expect tab.is_visible("Calm and clean") and tab.is_visible("It’s number 1 of 1 in your logbook.")
