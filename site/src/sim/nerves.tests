@@ -82,3 +82,21 @@ test "once the race gate is open, only the sheep behind the leader is in a queue
   run.tick()
   expect run.flock[0].trouble == :jam(:shut_gate) and run.flock[1].trouble == :jam(:queue)
 }
+
+test "a ewe who's only kept from her hay isn't jammed" {
+  var run = ewes_at([(18.0, 3.6)], hand: (20.0, 3.6))
+  expect troubles_within(edit run, 10).is_empty()
+  expect run.stress.peak == 0
+}
+
+test "a ewe who's only kept from her mate isn't jammed" {
+  var run = ewes_at([(5.0, 5.7), (5.0, 9.5)], hand: (5.0, 7.5))
+  expect troubles_within(edit run, 10).is_empty()
+}
+
+test "a ewe who has passed the race gate isn't jammed by it" {
+  var run = ewes_at([(21.0, 7.3)], hand: (21.4, 6.3))
+  play(edit run, 3)
+  open(edit run, [:race])
+  expect not troubles_within(edit run, 1).has(:jam(:shut_gate))
+}
