@@ -2,6 +2,7 @@ import random
 import ../rules/gates { Gate }
 import ../rules/plan { Pen }
 import ./film { Film }
+import ./frame { Figure }
 import ./ground { direction, distance, distance_to }
 import ./sheep { Obstacle }
 import ./staging { ewes_at, hand_over, open, play }
@@ -114,28 +115,87 @@ fn leaf_in(frame: Frame, gate: Gate) -> Segment {
   Segment { from: gate.leaf(0).from, to: to_point(frame.tip(gate)) }
 }
 
+// A sheep, her neighbors, their neighbors and so on.
+fn huddle_round(sheep: Figure, frame: Frame) -> List<Figure> {
+  var huddle: List<Figure> = [sheep]
+  while frame.figures.first_where(other => {
+    not huddle.has(other) and huddle.any(it => distance(it.at, other.at) < 2)
+  }) is some(neighbor) {
+    huddle.push(neighbor)
+  }
+
+  huddle
+}
+
+// Expects every jam to be of sheep who had nowhere to go, and returns what each was blamed on.
+fn check_jams(film: Film, job: Job) -> List<Obstacle> {
+  film.incidents.filter_map(incident => {
+    :jam(obstacle) = incident.trouble else return none
+    (frame, jammed) = (film.frames[incident.first_tick], incident.sheep)
+    expect incident.hand == frame.hand.at and distance(frame.hand.at, jammed.at) < job.flight_zone
+
+    huddle = huddle_round(jammed, frame)
+    rails = plan.fences + Gate.all.map(gate => leaf_in(frame, gate))
+    is_on_a_rail = huddle.any(it => rails.any(rail => distance_to(rail, it.at) < 0.9))
+    expect is_on_a_rail or huddle.any(it => distance(it.at, pens.way_out(jammed.pen).mouth) < 2.2)
+
+    way_out = gate_out_of(jammed.pen)
+    match obstacle {
+      :queue => expect huddle.size > 1
+      :fence => expect is_on_a_rail
+      :shut_gate => {
+        expect leaf_in(frame, way_out) != way_out.leaf(gates.last_notch)
+        expect jammed.pen != :race or jammed.at.x < frame.tip(:race).x + 0.2
+      }
+    }
+
+    obstacle
+  })
+}
+
 test "whatever the debrief blames for a jam is there in the replay, and so is she" {
   set_time_limit(120s)
   job = each(Job.all)
   var blamed = Set<Obstacle>()
   for seed in 0..15 {
     var run = Run(job)
-    film = run_amok(edit run, u32(seed), [:yard, :race])
-    for incident in film.incidents {
-      :jam(obstacle) = incident.trouble else continue
+    for obstacle in check_jams(run_amok(edit run, u32(seed), [:yard, :race]), job) {
       _ = blamed.add(obstacle)
-      (frame, jammed) = (film.frames[incident.first_tick], incident.sheep)
-      expect incident.hand == frame.hand.at and distance(frame.hand.at, jammed.at) < job.flight_zone
-
-      has_company = frame.figures.any(it => it.tag != jammed.tag and distance(it.at, jammed.at) < 2)
-      rails = plan.fences + Gate.all.map(gate => leaf_in(frame, gate))
-      way_out = gate_out_of(jammed.pen)
-      match obstacle {
-        :queue => expect has_company
-        :fence => expect has_company or rails.any(rail => distance_to(rail, jammed.at) < 1.2)
-        :shut_gate => expect leaf_in(frame, way_out) != way_out.leaf(gates.last_notch)
-      }
     }
+  }
+
+  expect blamed.size == Obstacle.all.size
+}
+
+// Up to four sheep round the hand, anywhere in the yards. She stands still, or keeps after one.
+fn loiter(seed: Int) -> Film {
+  var rng = random.new(seed)
+  hand = (3 + 21 * rng.float(), 3 + 9 * rng.float())
+  spots = List
+    .filled_by(4, _ => (hand.0 + 5 * rng.float() - 2.5, hand.1 + 5 * rng.float() - 2.5))
+    .filter(((x, y)) => 2.5 < x < 25 and 2.5 < y < 12.5)
+  var run = ewes_at(spots[..min(spots.size, 1 + rng.below(4))], hand: hand)
+  var film = Film(run.frame())
+  open(edit run, Gate.all.filter(_ => rng.chance(0.3)))
+  is_following = rng.chance(0.5)
+  for _ in 0..5 * ticks_per_second {
+    if is_following and run.flock.first() is some(first) {
+      run.order = :walk_to(first.at + direction(first.at, run.hand.at) * 2.0)
+    }
+
+    if rng.chance(0.02) { run.latches.toggle(Gate.all[rng.below(Gate.all.size)]) }
+    run.tick()
+    film.record(run.frame())
+  }
+
+  film
+}
+
+test "wherever she stands among a few sheep, they only jam on something that's there" {
+  set_time_limit(120s)
+  var blamed = Set<Obstacle>()
+  for seed in 0..1500 {
+    for obstacle in check_jams(loiter(seed), :house) { _ = blamed.add(obstacle) }
   }
 
   expect blamed.size == Obstacle.all.size
