@@ -100,3 +100,17 @@ test "a ewe who has passed the race gate isn't jammed by it" {
   open(edit run, [:race])
   expect not troubles_within(edit run, 1).has(:jam(:shut_gate))
 }
+
+test "a gate that a ewe holds wide open isn't blamed for being shut" {
+  var run = ewes_at([(7.0, 4.4)], hand: (5.0, 4.4))
+  open(edit run, [:yard])
+  play(edit run, 1)
+  run.order = :walk_to(vec2(7.0, 4.4))
+  play(edit run, 3)
+
+  // She shuffles against the leaf, so try it at each point of that.
+  for _ in 0..each(0..4) { run.tick() }
+  run.latches.toggle(:yard)
+  run.tick()
+  expect run.yards.notch(:yard) == last_notch and run.flock[0].trouble == :jam(:fence)
+}

@@ -43,9 +43,12 @@ fn face_the_hand(sheep: Sheep) -> Intent {
 }
 
 pub fn is_dead_end(sheep: Sheep, around: Surroundings) -> Bool {
-  around.yards.notch(:race) < last_notch
-    and not around.latches.is_open(:race)
-    and sheep.at.x < meters(around.yards.leaf(:race).to.x)
+  has_gate_ahead(sheep, around) and not around.latches.is_open(:race)
+}
+
+// Whether the race gate is across her path, wholly or in part.
+pub fn has_gate_ahead(sheep: Sheep, around: Surroundings) -> Bool {
+  around.yards.notch(:race) < last_notch and sheep.at.x < meters(around.yards.leaf(:race).to.x)
 }
 
 fn room_ahead(sheep: Sheep, around: Surroundings) -> F64 {
