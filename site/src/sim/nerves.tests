@@ -2,6 +2,8 @@ import vectors { vec2 }
 import ../rules/plan { Pen }
 import ../rules/scoring { stress_limit }
 import ../rules/yards { Kind }
+import ./old_hand
+import ./run { Run }
 import ./staging { ewes_at, open, play, sheep_at, troubles_within }
 
 test "pressing a sheep against a shut gate jams her, and stepping back settles her" {
@@ -113,4 +115,16 @@ test "a gate that a ewe holds wide open isn't blamed for being shut" {
   run.latches.toggle(:yard)
   run.tick()
   expect run.yards.notch(:yard) == last_notch and run.flock[0].trouble == :jam(:fence)
+}
+
+test "the back of the hill mob is jammed by the shut race gate, and not by a fence" {
+  var run = Run(:hill)
+  while run.frame().count(:holding) > 0 {
+    old_hand.work(edit run)
+    run.latches.toggle(:race)
+    run.tick()
+  }
+
+  run.order = :walk_to(vec2(8.7, 7.5))
+  expect troubles_within(edit run, 5) == [:balk, :jam(:shut_gate)]
 }
