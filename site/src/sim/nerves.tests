@@ -1,7 +1,9 @@
 import vectors { vec2 }
-import ../rules/plan { Pen }
+import ../rules/plan { Pen, pen_at }
 import ../rules/scoring { stress_limit }
 import ../rules/yards { Kind }
+import ./ground { distance_to, ticks_per_second, to_point }
+import ./jobs { Job }
 import ./old_hand
 import ./run { Run }
 import ./staging { ewes_at, open, play, sheep_at, troubles_within }
@@ -127,4 +129,36 @@ test "the back of the hill mob is jammed by the shut race gate, and not by a fen
 
   run.order = :walk_to(vec2(8.7, 7.5))
   expect troubles_within(edit run, 5) == [:balk, :jam(:shut_gate)]
+}
+
+// Places for lambs who are packed as close to a pen's way out as they will go.
+fn packed(pen: Pen, count: Int) -> List<(F64, F64)> {
+  (mouth, rails) = (way_out(pen).mouth, ewes_at([]).yards.rails())
+  List
+    .filled_by(19 * 13, i => vec2(2.2 + 0.7 * F64(i / 13), 3.3 + 0.7 * F64(i % 13)))
+    .filter(at => pen_at(to_point(at)) == pen and rails.all(rail => distance_to(rail, at) > 0.35))
+    .sorted_by(at => distance(at, mouth))[..count]
+    .map(at => (at.x, at.y))
+}
+
+test "a mob of any size that's driven straight at a gateway is jammed by its gate, or the queue" {
+  set_time_limit(120s)
+  (pen, is_open) = (each(Pen.holding, Pen.forcing), each(false, true))
+  way = way_out(pen)
+  var blamed = Set<Obstacle>()
+  for count in 1..=Job.hill.flock() {
+    var run = sheep_at(:lamb, packed(pen, count), (way.mouth.x - 8, 7.5))
+    if is_open { open(edit run, [way.gate]) }
+    for _ in 0..6 * ticks_per_second {
+      tail = run.flock.filter(it => it.pen == pen).min_by(it => it.at.x) else break
+      run.order = :walk_to(vec2(tail.at.x - 1.2, 7.5))
+      run.tick()
+      for sheep in run.flock.filter(it => it.pen == pen) {
+        is_in_line = direction(run.hand.at, sheep.at).dot(direction(sheep.at, way.mouth)) > 0.95
+        if is_in_line and sheep.trouble is some(:jam(obstacle)) { _ = blamed.add(obstacle) }
+      }
+    }
+  }
+
+  expect blamed.has(if is_open { :queue } else { :shut_gate }) and not blamed.has(:fence)
 }
