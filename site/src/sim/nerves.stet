@@ -60,9 +60,10 @@ fn obstacle_in_pen(sheep: Sheep, around: Surroundings) -> Obstacle? {
     crowd.any(it => is_in_the_way(nearest_on(rail, it.at), it.at, sent, rail_distance))
   })
 
-  is_at_the_mouth = crowd.any(it => distance(it.at, way.mouth) < 2)
-  is_near = distance(sheep.at, way.mouth) <= 4
-  if sent.dot(way.onward) > 0.2 and is_near and (is_at_the_mouth or is_on_a_rail) {
+  // However far back she is, it's the way out that holds her if the crowd has come up to it, or has
+  // fetched up on a rail beside it.
+  reach = if is_on_a_rail { 4.0 } else { 2.0 }
+  if sent.dot(way.onward) > 0.2 and crowd.any(it => distance(it.at, way.mouth) < reach) {
     is_wide_open = around.yards.notch(way.gate) == last_notch
     if not is_wide_open and not around.latches.is_open(way.gate) { return Obstacle.shut_gate }
     if is_in_a_queue(sheep, way.onward, around.flock) { return Obstacle.queue }
