@@ -65,6 +65,18 @@ test "she walks while a key is held, even if it's let go during a pause" {
   expect place_of(tab, ".hand") == (x, y)
 }
 
+test "a key that's pressed during a pause takes her away as soon as it ends" {
+  tab = open_yards()
+  tab.click("Start work")
+  tab.press("p")
+  tab.key_down("left")
+  wait(1s)
+  expect tab.is_visible("Paused") and place_of(tab, ".hand") == (180.0, 200.0)
+  tab.press("p")
+  wait(1s)
+  expect place_of(tab, ".hand") == (40.0, 200.0)
+}
+
 test "she follows a drag, and not a pointer that has been let go" {
   tab = open_yards()
   tab.point_at(css(".yards"), 300, 200)
