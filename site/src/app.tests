@@ -77,6 +77,37 @@ test "a key that's pressed during a pause takes her away as soon as it ends" {
   expect place_of(tab, ".hand") == (40.0, 200.0)
 }
 
+type Arrow = up | down | left | right
+type Fingering = press_or_let_go(Arrow) | pause_or_carry_on
+
+test "she goes the way of the keys that are held, whenever she paused" (steps: List<Fingering>) {
+  tab = open_yards()
+  tab.click("Start work")
+  var held = Set<Arrow>()
+  for step in steps {
+    match step {
+      :press_or_let_go(arrow) if held.has(arrow) => {
+        _ = held.swap_remove(arrow)
+        tab.key_up(arrow.name)
+      }
+      :press_or_let_go(arrow) => {
+        _ = held.add(arrow)
+        tab.key_down(arrow.name)
+      }
+      :pause_or_carry_on => tab.press("p")
+    }
+  }
+
+  if tab.is_visible("Paused") { tab.press("p") }
+  (x, y) = place_of(tab, ".hand")
+  wait(400ms)
+  (new_x, new_y) = place_of(tab, ".hand")
+  expect (new_x > x) == (held.has(:right) and not held.has(:left))
+  expect (new_x < x) == (held.has(:left) and not held.has(:right))
+  expect (new_y > y) == (held.has(:down) and not held.has(:up))
+  expect (new_y < y) == (held.has(:up) and not held.has(:down))
+}
+
 test "she follows a drag, and not a pointer that has been let go" {
   tab = open_yards()
   tab.point_at(css(".yards"), 300, 200)
