@@ -120,6 +120,17 @@ test "she follows a drag, and not a pointer that has been let go" {
   expect x.is_near(600, 4) and y.is_near(250, 4)
 }
 
+test "a press on the ground during a pause doesn't send her there" {
+  tab = open_yards()
+  tab.click("Start work")
+  tab.press("p")
+  tab.click(css(".yards"))
+  expect tab.is_visible("Paused")
+  tab.press("p")
+  wait(1s)
+  expect place_of(tab, ".hand") == (180.0, 200.0)
+}
+
 test "a gate's tag or a right click works a gate, and doesn't move her" {
   tab = open_yards()
   tab.click(css(".latch[data-gate=yard]"))

@@ -44,6 +44,9 @@ pub view Board() {
 }
 
 fn walk_toward(event: PointerEvent) {
+  // A press during a pause may only be to bring the window forward.
+  if not session.takes_orders { return }
+
   goal = vec2(event.x * picture_width / event.width, event.y * picture_height / event.height) / 100
   session.walk(:walk_to(within_reach(goal)))
 }

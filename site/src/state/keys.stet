@@ -42,7 +42,7 @@ fn commands(is_on_control: Bool) -> List<Command<Shortcut>> {
 
 pub fn press(event: KeyEvent) {
   is_plain = not (event.ctrl or event.meta or event.alt)
-  if way_of(event.code) is not none and is_plain and session.takes_orders {
+  if way_of(event.code) is not none and is_plain and session.is_her_turn {
     event.prevent_default()
     if not @held.has(event.code) { @held.push(event.code) }
     steer()
@@ -66,7 +66,7 @@ pub fn release(event: KeyEvent) {
 fn steer() {
   var way = still
   for each_way in @held.filter_map(code => way_of(code)) { way += each_way }
-  if way != still and session.takes_orders {
+  if way != still and session.is_her_turn {
     session.walk(:walk_along(way))
   } else {
     session.stand()

@@ -34,7 +34,8 @@ pub live place: Int? = if @is_entered {
   none
 }
 
-pub live takes_orders = @phase is :ready | :working and not @is_watching
+pub live is_her_turn = @phase != :finished and not @is_watching
+pub live takes_orders = @is_her_turn and @phase != :paused
 
 // The picture trails the run by up to a tick, so that it can move smoothly between two of them.
 var previous = Run(:house).frame()
@@ -73,10 +74,10 @@ pub fn finish() {
   if @is_entered { logbook.enter(@job, @score) }
 }
 
-// Her first move starts the clock.
+// Her first move starts the clock. One that's made during a pause waits for it to end.
 pub fn walk(order: Order) {
-  if not @takes_orders { return }
-  start()
+  if not @is_her_turn { return }
+  if @phase == :ready { start() }
   @run.order = order
 }
 
