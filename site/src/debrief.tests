@@ -188,3 +188,14 @@ test "a flock that has settled again still counts its peak" {
   tab.click("100% at 0:19")
   expect tab.texts(css(".readout > *")) == ["0:19", "Stress 100%"]
 }
+
+test "the old hand's turnback isn't put down to the player who watched it" {
+  set_time_limit(120s)
+  tab = open_yards()
+  tab.click("Hill mob")
+  tab.click("Watch the old hand")
+  wait(55s)
+  tab.click(css(".incidents button"))
+  expect tab.has_text(css(".incidents p"), "The old hand stood")
+  expect not tab.has_text(css(".incidents p"), "You stood")
+}
