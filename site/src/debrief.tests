@@ -1,5 +1,6 @@
 import test_tabs { BrowserTab, css, wait }
 import ./driving { charge_the_flock, figures, open_yards, pen_counts, place_of, turn_of }
+import ./sim/jobs { Job }
 
 with test_tabs
 
@@ -189,13 +190,23 @@ test "a flock that has settled again still counts its peak" {
   expect tab.texts(css(".readout > *")) == ["0:19", "Stress 100%"]
 }
 
-test "the old hand's turnback isn't put down to the player who watched it" {
+test "nothing that the old hand did is put down to the player who watched it" {
   set_time_limit(120s)
   tab = open_yards()
-  tab.click("Hill mob")
-  tab.click("Watch the old hand")
-  wait(55s)
-  tab.click(css(".incidents button"))
-  expect tab.has_text(css(".incidents p"), "The old hand stood")
-  expect not tab.has_text(css(".incidents p"), "You stood")
+  var told = List<Text>()
+  for job in Job.all {
+    tab.click(job.title)
+    tab.click("Watch the old hand")
+    wait(55s)
+    for number in 1..=tab.count(css(".incidents li")) {
+      tab.click(css(".incidents li:nth-child({number}) button"))
+      told.append(tab.texts(css(".incidents p")))
+      expect not tab.has_text(css("main"), "You ")
+    }
+
+    tab.click("Back to the yards")
+  }
+
+  // She turns one of the hill mob back.
+  expect not told.is_empty() and told.all(it => it.starts_with("The old hand stood "))
 }
