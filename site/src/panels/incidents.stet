@@ -3,6 +3,7 @@ import ../sim/film { Incident }
 import ../sim/ground { distance, ticks_per_second }
 import ../sim/sheep { Trouble }
 import ../state/replay
+import ../state/session
 import ./words { clock_at }
 
 table title(trouble: Trouble) -> Str {
@@ -11,9 +12,9 @@ table title(trouble: Trouble) -> Str {
   :balk     => "Balk"
 }
 
-fn explanation(incident: Incident) -> Text {
+fn explanation(incident: Incident, worker: Str) -> Text {
   who = "this {incident.sheep.kind.name}"
-  stood = "You stood {distance(incident.hand, incident.sheep.at).to_fixed(1)} m from {who}"
+  stood = "{worker} stood {distance(incident.hand, incident.sheep.at).to_fixed(1)} m from {who}"
   match incident.trouble {
     :turnback =>
       "{stood}, ahead of her shoulder, so she turned back. Stay behind that line to send her on."
@@ -35,6 +36,8 @@ pub view Incidents() {
     return
   }
 
+  worker = if session.is_watching { "The old hand" } else { "You" }
+
   <h3>"Pick a moment to replay"</h3>
   <ol class="incidents">
     for index, incident in replay.film.incidents key index {
@@ -45,7 +48,7 @@ pub view Incidents() {
           <b>"{title(incident.trouble)} in the {incident.sheep.pen.title.lower_ascii()}"</b>
           <small class="muted">{extent(incident)}</small>
         </button>
-        if is_chosen { <p>{explanation(incident)}</p> }
+        if is_chosen { <p>{explanation(incident, worker)}</p> }
       </li>
     }
   </ol>
