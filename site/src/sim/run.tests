@@ -115,6 +115,23 @@ fn leaf_in(frame: Frame, gate: Gate) -> Segment {
   Segment { from: gate.leaf(0).from, to: to_point(frame.tip(gate)) }
 }
 
+test "between two ticks, no sheep is drawn through a gate that's swinging" {
+  set_time_limit(120s)
+  var run = Run(each(Job.all))
+  seed = each(0..8)
+  hand_over(edit run, 3 * seed)
+  film = run_amok(edit run, u32(seed), Gate.all)
+  for tick in 0..film.last_tick() {
+    for gate in Gate.all.filter(it => film.frames[tick].tip(it) != film.frames[tick + 1].tip(it)) {
+      // In an eighth of a tick, a leaf and a sheep close by less than 10 cm, so none can slip past.
+      for eighth in 0..=8 {
+        frame = film.at(F64(tick) + F64(eighth) / 8)
+        expect frame.figures.all(it => distance_to(leaf_in(frame, gate), it.at) > 0.05)
+      }
+    }
+  }
+}
+
 // A sheep, her neighbors, their neighbors and so on.
 fn huddle_round(sheep: Figure, frame: Frame) -> List<Figure> {
   var huddle: List<Figure> = [sheep]
