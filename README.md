@@ -8,6 +8,13 @@ It's a web page with no server, written in Stet. Stet's pages are experimental, 
     stet test
     stet prove
 
+## Questions for the owner
+
+The spec leaves these open.
+- Should a fright of 70.4% be over the limit? Stress is judged as it's shown, to the nearest percent, so that run is calm and can outrank a slower one. Rounding up would make it rough, but runs already in a logbook couldn't be judged again.
+- Should a sheep in the wrong pen cost more than one that isn't sorted? Only the number in the right pen is ranked, so a calm run that only puts one sheep in the wrong pen still beats every rough one.
+- Should a run outlast a reload? One that's under way is dropped without a warning, and of a finished one only the score is kept, and not the replay.
+
 ## How to play
 
 Pick one of three mobs, and start work or watch the old hand do it first.
@@ -17,11 +24,11 @@ Pick one of three mobs, and start work or watch the old hand do it first.
 | Walk | A press or a drag on the ground, the arrow keys, or WASD. You can climb fences |
 | Open or shut a gate, from anywhere | Its button, its tag, or 1 to 4 |
 | Swing the sorting gate | Its button, its tag, Space, or a right click |
-| Pause | P. Leaving the window pauses too |
+| Pause | P. Leaving the window pauses too. A walking key that's held as the pause ends takes effect at once |
 
-Sheep move off when your circle touches them, follow each other, and balk at a shut gate. Stand behind a sheep's shoulder and she goes on, and ahead of it she turns back. Press sheep who have nowhere to go and they jam, until you step back. A stray can be brought round again through her pen's return gate.
+Sheep move off when your circle touches them, follow each other, and balk at a shut gate. Stand behind a sheep's shoulder and she goes on, and ahead of it she turns back. Press sheep who have nowhere to go and they jam, until you step back. That takes a rail or a gateway in the way of her, or of the crowd in front of her, so no sheep jams in the open. Sheep treat a gate that's set shut as shut, even while one of them holds it ajar. A stray can be brought round again through her pen's return gate.
 
-A run ends when every animal is in the right pen, when you finish it, or after 20 minutes. The stress is that of the most frightened animal, and a run is calm if it never passes 70%. The logbook, which is kept in your browser, ranks calm runs first, then by animals in the right pen, and then by time. So a calm run that sorts one sheep beats a rough one that sorts them all. A run that ends with nothing in either pen isn't entered, and nor is the old hand's.
+A run ends when every animal is in the right pen, when you finish it, or after 20 minutes. The stress is that of the most frightened animal, and a run is calm if it never shows more than 70%. The logbook, which is kept in your browser, ranks calm runs first, then by animals in the right pen, and then by time. So a calm run that sorts one sheep beats a rough one that sorts them all. A run that ends with nothing in either pen isn't entered, and nor is the old hand's.
 
 ## The rules that it keeps
 
@@ -33,7 +40,8 @@ The rules are proved in site/src/rules, and carried through a run and its frames
 - Proved: a frame has each sheep where the rules put her, and one that's mixed from two frames has her on the line between her two places, to a millionth of a meter.
 - Checked on every call: that a mix is from 0 to 1, and of two frames that have as many sheep.
 - Only tested: that each mob starts inside the holding yard, that the page mixes one tick with the next, and that it draws every fence, gate and sheep where the rules have them.
-- Not checked: between two ticks, a swinging gate and a sheep are drawn moving together, where the rules move one and then the other.
+- Only tested: that no sheep is drawn through a swinging gate between two ticks, where the two are drawn moving together and the rules move one and then the other.
+- Not checked: the picture's colors and the widths of its lines.
 
 **The pen counts always add up to the flock.**
 - Proved: no tick loses an animal, adds one or changes its kind. A tick's frame counts the animals in each pen, and in every frame the five counts add up to its sheep. Between two ticks, they're those of the later one. The final count adds up to the ewes, and to the lambs.
@@ -48,7 +56,7 @@ The rules are proved in site/src/rules, and carried through a run and its frames
 - Proved: a job's standings have just the runs that were entered for it, and never one that went over the limit above one that didn't.
 - Only tested: that a run is entered once, under its own job, and that the logbook shows that order.
 
-How the sheep behave, what frightens them, the boss's advice, the replay and the controls are only tested. That includes finishing every job calmly with all of it sorted. So is the debrief: that it misses no jam or turnback, and that the shut gate, queue, fence or shoulder that it blames is really there. The sheep are a game's model, and weren't measured against real ones.
+How the sheep behave, what frightens them, the boss's advice, the replay and the controls are only tested. That includes finishing every job calmly with all of it sorted. So is the debrief: that it misses no jam or turnback, that the gate, queue, fence or shoulder that it blames is really there, and that a mob held up at a gateway isn't told that it's on a fence. The sheep are a game's model, and weren't measured against real ones.
 
 ## The code
 
