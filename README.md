@@ -1,19 +1,12 @@
 # Working the Sheep Yards
 
-You're the new hand on a sheep station. Move a flock through the pens and down the race, a narrow lane, and swing a gate to sort the lambs from the ewes without frightening them. Afterward, a debrief replays each jam and turnback, and shows where you were standing.
+You're the new hand on a sheep station. Move a flock through the pens and down the race, a narrow lane, and swing a gate to sort the lambs from the ewes without frightening them. Afterward, a debrief replays each mistake, shows where you were standing, and lets you try it again.
 
 It's a web page with no server, written in Stet. Stet's pages are experimental, and this one has only been tried in Chromium.
 
     stet run --watch    # serves the page, and needs Node 22.15 or later
     stet test
     stet prove
-
-## Questions for the owner
-
-The spec leaves these open.
-- Should a fright of 70.4% be over the limit? Stress is judged as it's shown, to the nearest percent, so that run is calm and can outrank a slower one. Rounding up would make it rough, but runs already in a logbook couldn't be judged again.
-- Should a sheep in the wrong pen cost more than one that isn't sorted? Only the number in the right pen is ranked, so a calm run that only puts one sheep in the wrong pen still beats every rough one.
-- Should a run outlast a reload? One that's under way is dropped without a warning, and of a finished one only the score is kept, and not the replay.
 
 ## How to play
 
@@ -29,6 +22,28 @@ Pick one of three mobs, and start work or watch the old hand do it first.
 Sheep move off when your circle touches them, follow each other, and balk at a shut gate. Stand behind a sheep's shoulder and she goes on, and ahead of it she turns back. Press sheep who have nowhere to go and they jam, until you step back. That takes a rail or a gateway in the way of her, or of the crowd in front of her, so no sheep jams in the open. Sheep treat a gate that's set shut as shut, even while one of them holds it ajar. A stray can be brought round again through her pen's return gate.
 
 A run ends when every animal is in the right pen, when you finish it, or after 20 minutes. The stress is that of the most frightened animal, and a run is calm if it never shows more than 70%. The logbook, which is kept in your browser, ranks calm runs first, then by animals in the right pen, and then by time. So a calm run that sorts one sheep beats a rough one that sorts them all. A run that ends with nothing in either pen isn't entered, and nor is the old hand's.
+
+- Stress is judged as it's shown, to the nearest percent, so 70.4% is calm.
+- A stray and an unsorted sheep rank alike, since only the number in the right pen is ranked.
+- A reload drops the run, its replay and any practice. Only the logbook is kept.
+
+Each pen's count is on its sign. The forcing pen and the race have boards that point into them, and nothing is drawn over a count.
+
+## The debrief
+
+It lists these moments in time order, and shows the all-clear only when there are none. Each has a mark on the stress chart, and a replay that stops on it and picks out the sheep.
+- **A jam or a turnback.** One that comes back to the same pen or sheep within two seconds is the same moment.
+- **Lamb in the ewe pen, or ewe in the lamb pen,** each time that a sheep enters the other kind's pen. These are never merged, so one who steps out and in again has two. Each names the gate that she came by, and is marked "Put right" if she ends in her own pen.
+- **Over the limit,** each time that the stress goes above 70%, unless it was above in the previous two seconds. It picks out the most frightened sheep, gives the hand's distance from her, and says whether she was jammed, turning back or simply crowded. One who was only balking counts as crowded.
+
+## Practice
+
+"Try it again" takes over five seconds before the chosen moment began, or at the start if it came sooner. "Take over from here" does so wherever the replay is, except at the last instant of a run that ended by itself. Both work on the old hand's runs, and on a practice.
+- Everything is as it was at that instant: the sheep, the gates, the hand, the clock and the peak stress so far. An instant is a tick, a twentieth of a second, so a replay that's between two is taken over at the earlier one.
+- The hand is standing still, and the clock waits until you start it, walk or work a gate. A practice ends as any run does, and its 20 minutes count from the original start.
+- Its debrief covers everything from 0:00, and nothing that the earlier run did after you took over. The chart marks where this practice took over. A moment that began while the old hand had the controls names her.
+- That debrief sets the practice beside the original, which is always the run that was started fresh.
+- "Back to the original run" drops the practice, and "Back to the yards" drops both.
 
 ## The rules that it keeps
 
