@@ -8,6 +8,7 @@
   --lamb: #1f6fc0;
   --alarm: #c23025;
   --turnback: #7b3fb0;
+  --wrong-pen: #0b7a94;
   --ground: light-dark(#f5eddc, #1e1a15);
   --paper: light-dark(#fffaf0, #2a251e);
   --edge: light-dark(#e2d5bb, #463e32);

@@ -1,5 +1,7 @@
 import test_tabs { BrowserTab, css, wait }
-import ./driving { charge_the_flock, figures, open_yards, pen_counts, place_of, turn_of }
+import ./driving {
+  charge_the_flock, figures, open_yards, pen_counts, place_of, ringed_place, turn_of,
+}
 import ./sim/jobs { Job }
 
 with test_tabs
@@ -86,16 +88,9 @@ test "a jam is replayed up to the moment that she pressed them on a shut gate" {
   expect tab.texts(css(".readout b")) == ["0:12"] and tab.count(css(".spotlight")) == 0
 }
 
-fn ringed_place(tab: BrowserTab) -> (F64, F64) {
-  [x, y] = ["cx", "cy"].filter_map(name => (try tab.attribute(css(".subject"), name)).to_float())
-    else panic("no sheep is ringed")
-  (x, y)
-}
-
 // Replays an incident, and returns what she's told after how far off she stood.
 fn cause_told(tab: BrowserTab, number: Int) -> Text {
-  tab.click(css(".incidents li:nth-child({number}) button"))
-  wait(4s)
+  driving.replay_moment(tab, number)
   (x, y) = ringed_place(tab)
   hand = place_of(tab, ".hand")
   meters = (hand.0 - x).hypot(hand.1 - y) / 100

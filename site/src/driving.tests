@@ -27,10 +27,38 @@ pub fn figures(tab: BrowserTab) -> List<Text> { tab.texts(css(".figures dd")) }
 
 pub fn pen_counts(tab: BrowserTab) -> List<Text> { tab.texts(css(".pen-count")) }
 
+// The title of each moment in the debrief.
+pub fn moments(tab: BrowserTab) -> List<Text> { tab.texts(css(".incidents b")) }
+
+// Replays the moment that has this number, until the replay stops on it.
+pub fn replay_moment(tab: BrowserTab, number: Int) {
+  tab.click(css(".incidents li:nth-child({number}) > button"))
+  wait(4s)
+}
+
+pub fn ringed_place(tab: BrowserTab) -> (F64, F64) {
+  [x, y] = ["cx", "cy"].filter_map(name => (try tab.attribute(css(".subject"), name)).to_float())
+    else panic("no sheep is ringed")
+  (x, y)
+}
+
 pub fn hold(tab: BrowserTab, key: Str, time: Duration) {
   tab.key_down(key)
   wait(time)
   tab.key_up(key)
+}
+
+// Each character is half a second of walking up, down, left or right, or a dot for standing.
+pub fn walk_route(tab: BrowserTab, route: Str) {
+  for step in route.chars {
+    match step {
+      'u' => hold(tab, "up", 500ms)
+      'd' => hold(tab, "down", 500ms)
+      'l' => hold(tab, "left", 500ms)
+      'r' => hold(tab, "right", 500ms)
+      else => wait(500ms)
+    }
+  }
 }
 
 // She runs the house mob into the forcing pen with the race gate shut, and stands over them.

@@ -12,6 +12,7 @@ li p { margin: 0; padding: 0 0.6rem 0.6rem }
 button { display: grid; grid-template-columns: auto 1fr; gap: 0 0.6rem; width: 100%; padding: 0.4rem 0.6rem; outline-offset: -2px; text-align: start }
 time { grid-row: span 2; align-self: center; padding: 0.15rem 0.4rem; border-radius: 6px; background: var(--alarm); color: #fff; font-weight: 700 }
 .turnback time { background: var(--turnback) }
+.wrong-pen time { background: var(--wrong-pen) }
 
 @media (width < 64rem) {
   .incidents { flex: none; min-height: 0; max-height: 18rem }

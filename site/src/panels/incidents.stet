@@ -1,33 +1,48 @@
-// The jams and turnbacks of a finished run, each of which can be replayed.
+// The mistakes of a finished run, each of which can be replayed.
 import ../sim/film { Incident }
 import ../sim/ground { distance, ticks_per_second }
-import ../sim/sheep { Trouble }
 import ../state/replay
 import ../state/session
-import ./words { clock_at }
+import ./words { clock_at, mistake_class }
 
-table title(trouble: Trouble) -> Str {
-  :jam(_)   => "Jam"
-  :turnback => "Turnback"
-  :balk     => "Balk"
+fn title(incident: Incident) -> Text {
+  what = match incident.mistake {
+    :jam(_) => "Jam"
+    :turnback => "Turnback"
+    :wrong_pen(_) => if incident.sheep.kind == :ewe { "Ewe" } else { "Lamb" }
+  }
+
+  "{what} in the {incident.sheep.pen.title.lower_ascii()}"
 }
 
 fn explanation(incident: Incident, worker: Str) -> Text {
-  who = "this {incident.sheep.kind.name}"
-  stood = "{worker} stood {distance(incident.hand, incident.sheep.at).to_fixed(1)} m from {who}"
-  match incident.trouble {
+  kind = incident.sheep.kind.name
+  stood =
+    "{worker} stood {distance(incident.hand, incident.sheep.at).to_fixed(1)} m from this {kind}"
+  match incident.mistake {
     :turnback =>
       "{stood}, ahead of her shoulder, so she turned back. Stay behind that line to send her on."
-    :jam(:shut_gate) | :balk =>
-      "{stood}, with a shut gate ahead of her. Open the way before you press."
+    :jam(:shut_gate) => "{stood}, with a shut gate ahead of her. Open the way before you press."
     :jam(:queue) => "{stood}, while others blocked her way. Step back, and let the leaders clear."
     :jam(:fence) => "{stood}, and she was hemmed in. Back off, and come in from another side."
+    :wrong_pen(gate) => {
+      advice = if gate == :sorting {
+        "swing it to the {kind} pen before she reaches it"
+      } else {
+        "open it only to bring a stray out, and shut it behind her"
+      }
+
+      "{worker} let this {kind} in by the {gate.title.lower_ascii()}. Next time, {advice}."
+    }
   }
 }
 
-fn extent(incident: Incident) -> Text {
+fn summary(incident: Incident) -> Text {
   seconds = (incident.last_tick - incident.first_tick + 1).ceil_div(ticks_per_second)
-  "{incident.tags.size} sheep, {seconds} s"
+  match incident.mistake {
+    :turnback | :jam(_) => "{incident.tags.size} sheep, {seconds} s"
+    :wrong_pen(gate) => "By the {gate.title.lower_ascii()}"
+  }
 }
 
 pub view Incidents() {
@@ -42,11 +57,16 @@ pub view Incidents() {
   <ol class="incidents">
     for index, incident in replay.film.incidents key index {
       is_chosen = replay.chosen == index
-      <li class.turnback={incident.trouble == :turnback} class.chosen={is_chosen}>
+      <li class={mistake_class(incident.mistake)} class.chosen={is_chosen}>
         <button class="plain" aria-expanded={is_chosen} on.click={replay.lead_up_to(index)}>
           <time>{clock_at(incident.first_tick)}</time>
-          <b>"{title(incident.trouble)} in the {incident.sheep.pen.title.lower_ascii()}"</b>
-          <small class="muted">{extent(incident)}</small>
+          <b>{title(incident)}</b>
+          <small class="muted">
+            {summary(incident)}
+            if replay.film.is_put_right(incident) {
+              " " <span class="badge success">"Put right"</span>
+            }
+          </small>
         </button>
         if is_chosen { <p>{explanation(incident, worker)}</p> }
       </li>

@@ -2,6 +2,7 @@
 
 .chart { position: relative; flex: 1; height: 3.6rem; border-bottom: 2px solid var(--edge) }
 .chart svg, .chart input { position: absolute; inset: 0; width: 100%; height: 100% }
+.chart svg { overflow: visible }
 .chart small { position: absolute; left: 0.5rem; color: var(--muted-foreground); font-size: 0.7rem }
 
 .stress-area { fill: #e0a020; opacity: 0.7 }
@@ -19,6 +20,7 @@ input::-moz-range-thumb { width: 5px; height: 100%; border: 0; border-radius: 3p
 
 .span { fill: var(--alarm) }
 .span.turnback { fill: var(--turnback) }
+.span.wrong-pen { fill: var(--wrong-pen); stroke: var(--paper); vector-effect: non-scaling-stroke }
 
 @media (height < 32rem) {
   .timeline { flex-wrap: wrap }

@@ -1,8 +1,9 @@
 // The replay's controls, with a chart of the flock's stress to scrub along.
 import icons { Icon }
 import ../rules/scoring { stress_limit }
+import ../sim/film { Mistake }
 import ../state/replay
-import ./words { clock_at }
+import ./words { clock_at, mistake_class }
 
 pub view Timeline() {
   <div class="timeline">
@@ -33,18 +34,23 @@ pub view Timeline() {
   </div>
 }
 
+// Each kind has a row of its own, so that one doesn't hide another.
+table span_top(mistake: Mistake) -> Int {
+  :jam(_)       => 90
+  :turnback     => 80
+  :wrong_pen(_) => 70
+}
+
 view IncidentSpans() {
   live ticks = replay.film.frames.size
 
   <svg viewBox="0 0 {@ticks} 100" preserveAspectRatio="none" aria-hidden="true">
     for index, incident in replay.film.incidents key index {
-      is_turnback = incident.trouble == :turnback
       width = max(incident.last_tick - incident.first_tick, @ticks / 150) + 1
       <rect
-        class="span"
-        class.turnback={is_turnback}
+        class="span {mistake_class(incident.mistake)}"
         x={incident.first_tick}
-        y={if is_turnback { 80 } else { 90 }}
+        y={span_top(incident.mistake)}
         width={width}
         height="10"
       />

@@ -29,7 +29,7 @@ pub view SheepFigure(figure: Figure) {
     if figure.fright > 0.05 {
       <circle class="fright" r="68" opacity={(0.6 * figure.fright).round_to(2)}/>
     }
-    if figure.pen is :ewes | :lambs and figure.pen != figure.kind.home {
+    if figure.is_stray() {
       <circle class="stray" r="66"/>
     }
     <g transform="rotate({degrees(figure.heading) + waddle(figure)})">

@@ -1,4 +1,6 @@
 // Marks up the moment that an incident began: who it was, where the hand stood, and what was wrong.
+import ../rules/gates { Gate, last_notch }
+import ../rules/plan { Pen }
 import ../sim/film { Incident }
 import ../sim/frame { Figure }
 import ../sim/ground { Vec, direction, distance, eastward }
@@ -13,18 +15,32 @@ pub view Spotlight(incident: Incident) {
   <g class="spotlight">
     // A very thick ring dims everything but the 3.7 meters inside it.
     <circle class="shade" cx={cm(center.x)} cy={cm(center.y)} r="1870" stroke-width="3000"/>
-    if incident.trouble == :turnback {
-      <ShoulderLine sheep={sheep}/>
-    } else {
-      <Blockage incident={incident}/>
+    match incident.mistake {
+      :turnback => <ShoulderLine sheep={sheep}/>
+      :jam(_) => <Blockage incident={incident}/>
+      :wrong_pen(gate) => <path class="gateway" d={gateway_line(gate, sheep.pen)}/>
     }
-    <path class="range" d="M{cm(hand.x)} {cm(hand.y)}L{cm(sheep.at.x)} {cm(sheep.at.y)}"/>
+    if incident.mistake is not :wrong_pen(_) {
+      <path class="range" d="M{cm(hand.x)} {cm(hand.y)}L{cm(sheep.at.x)} {cm(sheep.at.y)}"/>
+    }
     <circle class="subject" cx={cm(sheep.at.x)} cy={cm(sheep.at.y)} r="68"/>
-    <Caption near={center}>
-      "{distance(sheep.at, hand).to_fixed(1)} m, "
-      if incident.trouble == :turnback { "ahead of her shoulder" } else { "with nowhere to go" }
-    </Caption>
+    <Caption near={center}>{caption(incident)}</Caption>
   </g>
+}
+
+fn caption(incident: Incident) -> Text {
+  range = "{distance(incident.sheep.at, incident.hand).to_fixed(1)} m"
+  match incident.mistake {
+    :turnback => "{range}, ahead of her shoulder"
+    :jam(_) => "{range}, with nowhere to go"
+    :wrong_pen(gate) => "In by the {gate.title.lower_ascii()}"
+  }
+}
+
+// Where a gate stands when it shuts this pen.
+fn gateway_line(gate: Gate, pen: Pen) -> Text {
+  leaf = gate.leaf(if gate == :sorting and pen == :ewes { last_notch } else { 0 })
+  "M{leaf.from.x / 10} {leaf.from.y / 10}L{leaf.to.x / 10} {leaf.to.y / 10}"
 }
 
 view ShoulderLine(sheep: Figure) {
@@ -45,12 +61,8 @@ view Blockage(incident: Incident) {
   <g transform="translate({cm(sheep.at.x)} {cm(sheep.at.y)}) rotate({degrees(sent)})">
     <path class="blocked" d="M75 0h70m-28-28l28 28l-28 28M170-55v110"/>
   </g>
-  if incident.trouble == :jam(:shut_gate) {
-    leaf = way_out(sheep.pen).gate.leaf(0)
-    <path
-      class="blocked shut-gate"
-      d="M{leaf.from.x / 10} {leaf.from.y / 10}L{leaf.to.x / 10} {leaf.to.y / 10}"
-    />
+  if incident.mistake == :jam(:shut_gate) {
+    <path class="blocked shut-gate" d={gateway_line(way_out(sheep.pen).gate, sheep.pen)}/>
   }
 }
 

@@ -1,13 +1,17 @@
-// The record of a run for its debrief: every frame, and the jams and turnbacks in them.
+// The record of a run for its debrief: every frame, and the mistakes in them.
+import ../rules/gates { Gate }
+import ../rules/plan { Pen }
 import ./frame { Figure, Frame }
 import ./ground { Vec, ticks_per_second }
-import ./sheep { Trouble }
+import ./sheep { Obstacle }
 
 // Trouble that comes back to the same pen or sheep this soon is part of the same incident.
 const lull_ticks = 2 * ticks_per_second
 
+pub type Mistake = turnback | jam(Obstacle) | wrong_pen(by: Gate)
+
 pub data Incident {
-  trouble: Trouble,
+  mistake: Mistake,
   first_tick: Int,
   last_tick: Int,
   // The first sheep that it happened to, and where the hand stood at that moment.
@@ -25,35 +29,54 @@ pub fn Film.new(take first: Frame) -> Film { Film { frames: [first], incidents: 
 pub fn Film.last_tick(self) -> Int { @frames.size - 1 }
 
 pub fn Film.record(edit self, take frame: Frame) {
-  for figure in frame.figures {
-    trouble = figure.trouble else continue
-    if trouble != :balk {
-      note(edit @incidents, trouble, figure, frame.hand.at, @frames.size)
+  (tick, hand) = (@frames.size, frame.hand.at)
+  for index, sheep in frame.figures {
+    match sheep.trouble {
+      some(:turnback) => note(edit @incidents, :turnback, sheep, hand, tick)
+      some(:jam(obstacle)) => note(edit @incidents, :jam(obstacle), sheep, hand, tick)
+      some(:balk) | none => {}
+    }
+
+    came_from = @frames[tick - 1].figures[index].pen
+    if sheep.is_stray() and sheep.pen != came_from {
+      @incidents.push(begun(:wrong_pen(way_in(came_from, sheep.pen)), sheep, hand, tick))
     }
   }
 
   @frames.push(frame)
 }
 
-fn note(edit incidents: List<Incident>, trouble: Trouble, sheep: Figure, hand: Vec, tick: Int) {
+// The ewe pen and the lamb pen have two gates each.
+table way_in(from: Pen, to: Pen) -> Gate {
+  :holding | :ewes  => :ewe_return
+  :holding | :lambs => :lamb_return
+  else              => :sorting
+}
+
+fn begun(mistake: Mistake, sheep: Figure, hand: Vec, tick: Int) -> Incident {
+  Incident { mistake, first_tick: tick, last_tick: tick, sheep, hand, tags: Set.of([sheep.tag]) }
+}
+
+fn note(edit incidents: List<Incident>, mistake: Mistake, sheep: Figure, hand: Vec, tick: Int) {
   ongoing = incidents.find_last_where(it => {
     is_same_mob = it.sheep.pen == sheep.pen or it.tags.has(sheep.tag)
-    it.trouble == trouble and is_same_mob and tick - it.last_tick <= lull_ticks
+    it.mistake == mistake and is_same_mob and tick - it.last_tick <= lull_ticks
   })
 
   if ongoing is some(index) {
     incidents[index].last_tick = tick
     _ = incidents[index].tags.add(sheep.tag)
   } else {
-    incidents.push(Incident {
-      trouble,
-      first_tick: tick,
-      last_tick: tick,
-      sheep,
-      hand,
-      tags: Set.of([sheep.tag]),
-    })
+    incidents.push(begun(mistake, sheep, hand, tick))
   }
+}
+
+// Whether this was a sheep going into the wrong pen, and she ends the film in her own.
+pub fn Film.is_put_right(self, incident: Incident) -> Bool {
+  incident.mistake is :wrong_pen(_)
+    and @frames[@last_tick()].figures.any(
+      it => it.tag == incident.sheep.tag and it.pen == it.kind.home
+    )
 }
 
 // The position is in ticks, and may fall between two.

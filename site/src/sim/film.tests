@@ -1,7 +1,7 @@
 import vectors { vec2 }
 import ./ground { distance }
 import ./run { Run }
-import ./sheep { Sheep, shoulder }
+import ./sheep { Sheep, Trouble, shoulder }
 import ./staging { ewes_at, open }
 
 fn shoot(edit film: Film, edit run: Run, seconds: Int) {
@@ -16,7 +16,7 @@ test "a jam is one incident until she steps back, and another when she steps in 
   var film = Film(run.frame())
   shoot(edit film, edit run, 5)
   [jam] = film.incidents else panic("there should be just one")
-  expect jam.trouble == :jam(:shut_gate) and jam.tags.size == 2
+  expect jam.mistake == :jam(:shut_gate) and jam.tags.size == 2
   expect (jam.first_tick, jam.last_tick) == (24, 100)
 
   for y in [13.0, 8.6] {
@@ -34,7 +34,7 @@ test "jams in two pens at once are two incidents" {
   var film = Film(run.frame())
   jammed = run.flock.map(it => Sheep { ..it, trouble: Trouble.jam(:fence) })
   film.record(Frame(run.yards, jammed, run.hand, 0))
-  expect film.incidents.map(it => (it.sheep.pen, it.trouble, it.tags.size))
+  expect film.incidents.map(it => (it.sheep.pen, it.mistake, it.tags.size))
     == [(:ewes, :jam(:fence), 2), (:lambs, :jam(:fence), 1)]
 }
 
@@ -44,7 +44,7 @@ test "a turnback keeps the moment at which she stood ahead of the shoulder" {
   var film = Film(run.frame())
   shoot(edit film, edit run, 3)
   [turnback] = film.incidents else panic("there should be just one")
-  expect turnback.trouble == :turnback and turnback.hand == vec2(18.0, 9.0)
+  expect turnback.mistake == :turnback and turnback.hand == vec2(18.0, 9.0)
   expect turnback.hand.x > shoulder(turnback.sheep.at, turnback.sheep.heading).x
   expect film.frames[turnback.first_tick].figures == [turnback.sheep]
 }
@@ -71,4 +71,26 @@ test "between two ticks, a replay has a sheep that far along her step, and a gat
   expect distance(shown.figures[0].at, from.figures[0].at * (1 - part) + to.figures[0].at * part)
     < 1e-6
   expect distance(shown.tip(:yard), from.tip(:yard) * (1 - part) + to.tip(:yard) * part) < 1e-6
+}
+
+// Records the one sheep of this run as if she were in each of these pens in turn.
+fn film_of_pens(run: Run, pens: [Pen]) -> Film {
+  var film = Film(run.frame())
+  for pen in pens {
+    film.record(Frame(run.yards, run.flock.map(it => Sheep { ..it, pen }), run.hand, 0))
+  }
+
+  film
+}
+
+test "a ewe who steps out of the lamb pen and in again has a moment each time, by its own gate" {
+  film = film_of_pens(ewes_at([(5.0, 7.0)]), [:lambs, :lambs, :holding, :lambs, :race, :lambs])
+  expect film.incidents.map(it => (it.first_tick, it.mistake))
+    == [(1, :wrong_pen(:lamb_return)), (4, :wrong_pen(:lamb_return)), (6, :wrong_pen(:sorting))]
+}
+
+test "a stray is put right only if she ends in her own pen" {
+  last = each(Pen.all)
+  film = film_of_pens(ewes_at([(5.0, 7.0)]), [:lambs, :race, :ewes, :race, last])
+  expect film.is_put_right(film.incidents[0]) == (last == :ewes)
 }

@@ -17,6 +17,9 @@ pub data Figure {
   trouble: Trouble?,
 }
 
+// Whether she's in the other kind's pen.
+pub fn Figure.is_stray(self) -> Bool { @pen is :ewes | :lambs and @pen != @kind.home }
+
 pub type Frame {
   pub readonly figures: List<Figure>,
   pub readonly hand: Hand,

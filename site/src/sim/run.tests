@@ -99,7 +99,7 @@ test "whenever the debrief says that she was ahead of a shoulder, she was" {
   set_time_limit(120s)
   var run = Run(each(Job.all))
   film = run_amok(edit run, u32(each(0..15)), [:yard, :race])
-  for incident in film.incidents.filter(it => it.trouble == :turnback) {
+  for incident in film.incidents.filter(it => it.mistake == :turnback) {
     expect (incident.hand - incident.sheep.at).dot(incident.sheep.heading) > 0.25
   }
 }
@@ -147,7 +147,7 @@ fn huddle_round(sheep: Figure, frame: Frame) -> List<Figure> {
 // Expects every jam to be of sheep who had nowhere to go, and returns what each was blamed on.
 fn check_jams(film: Film, job: Job) -> List<Obstacle> {
   film.incidents.filter_map(incident => {
-    :jam(obstacle) = incident.trouble else return none
+    :jam(obstacle) = incident.mistake else return none
     (frame, jammed) = (film.frames[incident.first_tick], incident.sheep)
     expect incident.hand == frame.hand.at and distance(frame.hand.at, jammed.at) < job.flight_zone
 
@@ -231,9 +231,13 @@ test "the debrief leaves out no jam or turnback, of any sheep in any pen" {
       for figure in frame.figures.filter(it => it.trouble is some(:jam(_) | :turnback)) {
         _ = troubled_pens.add(figure.pen)
         expect film.incidents.any(it => {
-          it.trouble == figure.trouble
-            and it.tags.has(figure.tag)
-            and it.first_tick <= tick + 1 <= it.last_tick
+          is_alike = match it.mistake {
+            :turnback => figure.trouble == :turnback
+            :jam(obstacle) => figure.trouble == :jam(obstacle)
+            else => false
+          }
+
+          is_alike and it.tags.has(figure.tag) and it.first_tick <= tick + 1 <= it.last_tick
         })
       }
     }

@@ -1,0 +1,91 @@
+// The debrief's moments for a sheep in the wrong pen.
+import test_tabs { BrowserTab, css, wait }
+import ./driving { figures, moments, open_yards, replay_moment, ringed_place, walk_route }
+
+with test_tabs
+
+// The tag of the sheep of this kind who's ringed in the replay.
+fn ringed_tag(tab: BrowserTab, kind: Str) -> Text {
+  (x, y) = ringed_place(tab)
+  tab.attribute(css(".sheep.{kind}[transform='translate({x} {y})']"), "data-tag")
+    else panic("it has no tag")
+}
+
+test "each sheep who's sent the wrong way at the sorting gate has a moment of her own" {
+  set_time_limit(120s)
+  (kind, title, count, gateway) = each(
+    ("lamb", "Lamb in the ewe pen", 4, "M2170 750L2050 705"),
+    ("ewe", "Ewe in the lamb pen", 5, "M2170 750L2050 795"),
+  )
+  tab = open_yards()
+  if kind == "ewe" { tab.press("space") }
+  driving.ease_them_through(tab)
+  tab.click("Finish and count")
+  expect figures(tab)[..2] == ["{9 - count} of 9", "{count}"]
+  expect moments(tab) == List.filled(count, Text(title))
+  expect tab.texts(css(".incidents small")).all(it => it == "By the sorting gate")
+  expect tab.count(css(".all-clear")) == 0 and tab.count(css(".span.wrong-pen")) == count
+
+  var tags = Set<Text>()
+  for number in 1..=count {
+    replay_moment(tab, number)
+    expect tags.add(ringed_tag(tab, kind))
+    expect tab.count(css(".stray")) == number
+    expect tab.attribute(css(".span:nth-child({number})"), "x") == tab.value("Replay position")
+    expect tab.texts(css(".incidents p")).join("")
+      == "You let this {kind} in by the sorting gate. "
+        + "Next time, swing it to the {kind} pen before she reaches it."
+    expect tab.texts(css(".spotlight text")) == ["In by the sorting gate"]
+    expect tab.attribute(css(".gateway"), "d") == gateway
+  }
+}
+
+fn drive_through_the_ewe_return(tab: BrowserTab) {
+  tab.press("3")
+  walk_route(tab, "ddddddddrruruuuruu.lrululrrdrr.rdru.ddlddllllluuuuu.rdu")
+}
+
+test "lambs who are driven through the ewe return are put down to that gate" {
+  tab = open_yards()
+  drive_through_the_ewe_return(tab)
+  tab.click("Finish and count")
+  expect figures(tab)[..2] == ["5 of 9", "4"]
+
+  // One of the mob jams on the way, between the first lamb and the second.
+  expect tab.texts(css(".incidents li")) == [
+    "0:10 Lamb in the ewe pen By the ewe return",
+    "0:11 Jam in the holding yard 1 sheep, 1 s",
+    "0:14 Lamb in the ewe pen By the ewe return",
+    "0:26 Lamb in the ewe pen By the ewe return",
+    "0:27 Lamb in the ewe pen By the ewe return",
+  ]
+
+  replay_moment(tab, 1)
+  expect tab.texts(css(".incidents p")).join("")
+    == "You let this lamb in by the ewe return. "
+      + "Next time, open it only to bring a stray out, and shut it behind her."
+  expect tab.attribute(css(".gateway"), "d") == "M900 100L900 300"
+}
+
+test "a lamb who's brought round to her own pen keeps her moment, which is marked as put right" {
+  set_time_limit(120s)
+  tab = open_yards()
+  drive_through_the_ewe_return(tab)
+  walk_route(tab, "ddrrrrrlluuull.")
+  for key in ["3", "1", "2", "space"] { tab.press(key) }
+  walk_route(tab, "ldddddrrrdrr.r..r.rr.rr.")
+  tab.click("Finish and count")
+  expect figures(tab)[..2] == ["6 of 9", "3"]
+  expect tab.texts(css(".wrong-pen small")) == [
+    "By the ewe return",
+    "By the ewe return",
+    "By the ewe return",
+    "By the ewe return Put right",
+  ]
+
+  (x, y) = driving.place_of(tab, ".sheep[data-tag='7']")
+  expect x > 2000 and y > 750
+  tab.click(css(".incidents button", showing: "Put right"))
+  wait(4s)
+  expect ringed_tag(tab, "lamb") == "7"
+}
