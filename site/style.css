@@ -9,6 +9,7 @@
   --alarm: #c23025;
   --turnback: #7b3fb0;
   --wrong-pen: #0b7a94;
+  --over-limit: light-dark(#3d1410, #ffc9b8);
   --ground: light-dark(#f5eddc, #1e1a15);
   --paper: light-dark(#fffaf0, #2a251e);
   --edge: light-dark(#e2d5bb, #463e32);

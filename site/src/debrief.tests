@@ -180,7 +180,7 @@ test "a flock that has settled again still counts its peak" {
   expect tab.count(css(".stress-limit[d^='M0 30h']")) == 1
 
   // The jam lasts from 0:11 until she has backed away at 0:29, and adds 10% a second.
-  expect tab.texts(css(".incidents small")) == ["3 sheep, 18 s"]
+  expect tab.texts(css(".incidents small")) == ["3 sheep, 18 s", "A ewe was jammed"]
   tab.click("100% at 0:19")
   expect tab.texts(css(".readout > *")) == ["0:19", "Stress 100%"]
 }

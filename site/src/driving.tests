@@ -82,6 +82,9 @@ pub fn corner_the_flock(tab: BrowserTab) {
   wait(2s)
 }
 
+// With every gate shut, she keeps after one of the house mob until the stress is just over 70%.
+pub fn chase_one(tab: BrowserTab) { walk_route(tab, "dddrdrrrrud.d") }
+
 // She fills the race against its shut gate, and then goes round to stand ahead of the leader.
 pub fn head_off_the_race(tab: BrowserTab) {
   tab.press("1")

@@ -1,4 +1,4 @@
-// The debrief's moments for a sheep in the wrong pen.
+// The debrief's moments for a sheep in the wrong pen, and for stress that's over the limit.
 import test_tabs { BrowserTab, css, wait }
 import ./driving { figures, moments, open_yards, replay_moment, ringed_place, walk_route }
 
@@ -88,4 +88,50 @@ test "a lamb who's brought round to her own pen keeps her moment, which is marke
   tab.click(css(".incidents button", showing: "Put right"))
   wait(4s)
   expect ringed_tag(tab, "lamb") == "7"
+}
+
+// Replays the one time that the stress went over, and returns what she's told of the sheep.
+fn plight_told(tab: BrowserTab) -> Text {
+  tab.click(css(".over-limit > button"))
+  wait(4s)
+  expect tab.attribute(css(".span.over-limit"), "x") == tab.value("Replay position")
+  expect tab.is_visible("Stress 71%")
+
+  // The ring is on the sheep who's drawn as the most frightened.
+  ((x, y), hand) = (ringed_place(tab), driving.place_of(tab, ".hand"))
+  ringed = "[transform='translate({x} {y})']"
+  expect tab.count(css("{ringed} .fright:is([opacity='0.42'], [opacity='0.43'])")) == 1
+
+  kind = if tab.count(css(".ewe{ringed}")) == 1 { "ewe" } else { "lamb" }
+  meters = ((hand.0 - x).hypot(hand.1 - y) / 100).to_fixed(1)
+  plight = tab.texts(css(".spotlight text")).join("").replace("{meters} m, and ", "")
+  expect tab.texts(css(".over-limit small")) == ["A {kind} was {plight}"]
+  expect tab.texts(css(".incidents p")).join("")
+    == "You stood {meters} m from this {kind}, the most frightened of them, and she was {plight}. "
+      + "Step back before the stress passes 70%."
+  plight
+}
+
+test "a chase that jams nobody still has a moment, for going over the limit" {
+  tab = open_yards()
+  driving.chase_one(tab)
+  tab.click("Finish and count")
+  expect tab.is_visible("Too rough") and tab.count(css(".all-clear")) == 0
+  expect tab.texts(css(".incidents :is(time, b)")) == ["0:06", "Over the limit"]
+  expect plight_told(tab) == "simply crowded"
+}
+
+test "going over the limit is put down to a jam or a turnback, if the sheep was in one" {
+  tab = open_yards()
+  plight = each("jammed", "turning back")
+  if plight == "jammed" {
+    driving.charge_the_flock(tab)
+    wait(8s)
+  } else {
+    driving.head_off_the_race(tab)
+    walk_route(tab, "lul.l.l.l.")
+  }
+
+  tab.click("Finish and count")
+  expect plight_told(tab) == plight
 }

@@ -13,6 +13,7 @@ button { display: grid; grid-template-columns: auto 1fr; gap: 0 0.6rem; width: 1
 time { grid-row: span 2; align-self: center; padding: 0.15rem 0.4rem; border-radius: 6px; background: var(--alarm); color: #fff; font-weight: 700 }
 .turnback time { background: var(--turnback) }
 .wrong-pen time { background: var(--wrong-pen) }
+.over-limit time { background: var(--over-limit); color: var(--paper) }
 
 @media (width < 64rem) {
   .incidents { flex: none; min-height: 0; max-height: 18rem }

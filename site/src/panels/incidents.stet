@@ -1,4 +1,5 @@
 // The mistakes of a finished run, each of which can be replayed.
+import ../rules/scoring { stress_limit }
 import ../sim/film { Incident }
 import ../sim/ground { distance, ticks_per_second }
 import ../state/replay
@@ -10,6 +11,7 @@ fn title(incident: Incident) -> Text {
     :jam(_) => "Jam"
     :turnback => "Turnback"
     :wrong_pen(_) => if incident.sheep.kind == :ewe { "Ewe" } else { "Lamb" }
+    :over_limit => return "Over the limit"
   }
 
   "{what} in the {incident.sheep.pen.title.lower_ascii()}"
@@ -34,6 +36,8 @@ fn explanation(incident: Incident, worker: Str) -> Text {
 
       "{worker} let this {kind} in by the {gate.title.lower_ascii()}. Next time, {advice}."
     }
+    :over_limit => "{stood}, the most frightened of them, and she was {incident.sheep.plight()}. "
+      + "Step back before the stress passes {stress_limit}%."
   }
 }
 
@@ -42,6 +46,7 @@ fn summary(incident: Incident) -> Text {
   match incident.mistake {
     :turnback | :jam(_) => "{incident.tags.size} sheep, {seconds} s"
     :wrong_pen(gate) => "By the {gate.title.lower_ascii()}"
+    :over_limit => "A {incident.sheep.kind.name} was {incident.sheep.plight()}"
   }
 }
 

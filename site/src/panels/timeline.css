@@ -21,6 +21,7 @@ input::-moz-range-thumb { width: 5px; height: 100%; border: 0; border-radius: 3p
 .span { fill: var(--alarm) }
 .span.turnback { fill: var(--turnback) }
 .span.wrong-pen { fill: var(--wrong-pen); stroke: var(--paper); vector-effect: non-scaling-stroke }
+.span.over-limit { fill: var(--over-limit) }
 
 @media (height < 32rem) {
   .timeline { flex-wrap: wrap }

@@ -39,6 +39,7 @@ table span_top(mistake: Mistake) -> Int {
   :jam(_)       => 90
   :turnback     => 80
   :wrong_pen(_) => 70
+  :over_limit   => 100 - stress_limit - 5
 }
 
 view IncidentSpans() {

@@ -11,6 +11,7 @@ pub table mistake_class(mistake: Mistake) -> Literal {
   :jam(_)       => "jam"
   :turnback     => "turnback"
   :wrong_pen(_) => "wrong-pen"
+  :over_limit   => "over-limit"
 }
 
 expect clock(0) == "0:00" and clock(65) == "1:05" and clock(1200) == "20:00"

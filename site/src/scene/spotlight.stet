@@ -19,6 +19,7 @@ pub view Spotlight(incident: Incident) {
       :turnback => <ShoulderLine sheep={sheep}/>
       :jam(_) => <Blockage incident={incident}/>
       :wrong_pen(gate) => <path class="gateway" d={gateway_line(gate, sheep.pen)}/>
+      :over_limit => {}
     }
     if incident.mistake is not :wrong_pen(_) {
       <path class="range" d="M{cm(hand.x)} {cm(hand.y)}L{cm(sheep.at.x)} {cm(sheep.at.y)}"/>
@@ -34,6 +35,7 @@ fn caption(incident: Incident) -> Text {
     :turnback => "{range}, ahead of her shoulder"
     :jam(_) => "{range}, with nowhere to go"
     :wrong_pen(gate) => "In by the {gate.title.lower_ascii()}"
+    :over_limit => "{range}, and {incident.sheep.plight()}"
   }
 }
 

@@ -1,14 +1,16 @@
 // The record of a run for its debrief: every frame, and the mistakes in them.
 import ../rules/gates { Gate }
 import ../rules/plan { Pen }
+import ../rules/scoring { stress_limit }
 import ./frame { Figure, Frame }
 import ./ground { Vec, ticks_per_second }
 import ./sheep { Obstacle }
 
-// Trouble that comes back to the same pen or sheep this soon is part of the same incident.
+// Trouble that comes back to the same pen or sheep this soon is part of the same incident, and so
+// is stress that goes back over the limit, whichever sheep's it is.
 const lull_ticks = 2 * ticks_per_second
 
-pub type Mistake = turnback | jam(Obstacle) | wrong_pen(by: Gate)
+pub type Mistake = turnback | jam(Obstacle) | wrong_pen(by: Gate) | over_limit
 
 pub data Incident {
   mistake: Mistake,
@@ -43,6 +45,11 @@ pub fn Film.record(edit self, take frame: Frame) {
     }
   }
 
+  if frame.stress > stress_limit {
+    sheep = frame.figures.max_by(it => it.fright) else panic("the stress is some sheep's fright")
+    note(edit @incidents, :over_limit, sheep, hand, tick)
+  }
+
   @frames.push(frame)
 }
 
@@ -59,7 +66,7 @@ fn begun(mistake: Mistake, sheep: Figure, hand: Vec, tick: Int) -> Incident {
 
 fn note(edit incidents: List<Incident>, mistake: Mistake, sheep: Figure, hand: Vec, tick: Int) {
   ongoing = incidents.find_last_where(it => {
-    is_same_mob = it.sheep.pen == sheep.pen or it.tags.has(sheep.tag)
+    is_same_mob = mistake == :over_limit or it.sheep.pen == sheep.pen or it.tags.has(sheep.tag)
     it.mistake == mistake and is_same_mob and tick - it.last_tick <= lull_ticks
   })
 

@@ -15,8 +15,8 @@ test "a jam is one incident until she steps back, and another when she steps in 
   var run = ewes_at([(18.0, 7.5), (16.9, 7.5)], hand: (16.5, 8.6))
   var film = Film(run.frame())
   shoot(edit film, edit run, 5)
-  [jam] = film.incidents else panic("there should be just one")
-  expect jam.mistake == :jam(:shut_gate) and jam.tags.size == 2
+  [jam, fright] = film.incidents else panic("there should be just two")
+  expect jam.mistake == :jam(:shut_gate) and jam.tags.size == 2 and fright.mistake == :over_limit
   expect (jam.first_tick, jam.last_tick) == (24, 100)
 
   for y in [13.0, 8.6] {
@@ -24,7 +24,8 @@ test "a jam is one incident until she steps back, and another when she steps in 
     shoot(edit film, edit run, 4)
   }
 
-  expect film.incidents.map(it => it.first_tick / ticks_per_second) == [1, 11]
+  jams = film.incidents.filter(it => it.mistake != :over_limit)
+  expect jams.map(it => it.first_tick / ticks_per_second) == [1, 11]
   expect film.frames[film.tensest_tick()].stress == run.stress.peak
   expect film.stress_outline(7).max() == Int(run.stress.peak) and film.stress_outline(7).size == 7
 }
@@ -93,4 +94,31 @@ test "a stray is put right only if she ends in her own pen" {
   last = each(Pen.all)
   film = film_of_pens(ewes_at([(5.0, 7.0)]), [:lambs, :race, :ewes, :race, last])
   expect film.is_put_right(film.incidents[0]) == (last == :ewes)
+}
+
+// Records a tick in which the sheep of this run are as frightened as this.
+fn frighten(edit film: Film, run: Run, frights: [F64]) {
+  flock = List.filled_by(frights.size, i => Sheep { ..run.flock[i], fright: frights[i] })
+  stress = flock.map(it => it.fright_percent()).max() else 0
+  film.record(Frame(run.yards, flock, run.hand, stress))
+}
+
+test "stress is over the limit from 71%, as it's shown" {
+  (fright, count) = each((0.7, 0), (0.704, 0), (0.706, 1))
+  run = ewes_at([(5.0, 7.0)])
+  var film = Film(run.frame())
+  frighten(edit film, run, [fright])
+  expect film.incidents.size == count
+}
+
+test "stress that's over again within two seconds is the same moment, even in another pen" {
+  (gap, moments) = each((40, List.filled(1, (1, 2))), (41, [(1, 2), (42, 3)]))
+  run = ewes_at([(5.0, 7.0), (5.0, 9.0), (23.0, 3.0)])
+  var film = Film(run.frame())
+
+  // Both of these show as 71%.
+  frighten(edit film, run, [0.708, 0.712, 0.0])
+  for _ in 1..gap { frighten(edit film, run, [0.7, 0.7, 0.7]) }
+  frighten(edit film, run, [0.0, 0.0, 0.8])
+  expect film.incidents.map(it => (it.first_tick, it.sheep.tag)) == moments
 }

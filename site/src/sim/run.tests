@@ -1,7 +1,7 @@
 import random
 import ../rules/gates { Gate }
 import ../rules/plan { Pen }
-import ./film { Film }
+import ./film { Film, Mistake }
 import ./frame { Figure }
 import ./ground { direction, distance, distance_to }
 import ./sheep { Obstacle }
@@ -244,6 +244,60 @@ test "the debrief leaves out no jam or turnback, of any sheep in any pen" {
   }
 
   expect troubled_pens.size == Pen.all.size
+}
+
+// Each wrong pen and each time over the limit, as its tick and its sheep, from the ticket's words.
+fn costly_moments(frames: [Frame]) -> List<(Int, Mistake, Int)> {
+  var moments = List<(Int, Mistake, Int)>()
+  for tick in 1..frames.size {
+    for i, sheep in frames[tick].figures {
+      (from, to) = (frames[tick - 1].figures[i].pen, sheep.pen)
+      gate = match (sheep.kind, from, to) {
+        (:lamb, :race, :ewes) | (:ewe, :race, :lambs) => Gate.sorting
+        (:lamb, :holding, :ewes) => Gate.ewe_return
+        (:ewe, :holding, :lambs) => Gate.lamb_return
+        else => continue
+      }
+
+      moments.push((tick, :wrong_pen(gate), sheep.tag))
+    }
+
+    if frames[tick].stress > 70 and frames[max(0, tick - 40)..tick].all(it => it.stress <= 70) {
+      moments.push((tick, :over_limit, frames[tick].figures.sorted_by(it => -it.fright)[0].tag))
+    }
+  }
+
+  moments
+}
+
+// Lambs who stand by the open ewe return, and ewes by the open lamb return.
+fn at_the_wrong_returns() -> Run {
+  animals = List.filled_by(Job.house.flock(), i => {
+    (kind, y) = if i % 2 == 0 { (yards.Kind.ewe, 12.5) } else { (yards.Kind.lamb, 2.5) }
+    Animal { kind, spot: to_point(vec2(8.6 - 0.4 * F64(i), y)) }
+  })
+
+  var run = Run.staged(:house, animals, vec2(3.0, 7.5))
+  open(edit run, [:ewe_return, :lamb_return])
+  run
+}
+
+test "the debrief has each wrong pen and each time over the limit, in order, and no others" {
+  set_time_limit(120s)
+  var seen = Set<Mistake>()
+  for seed in 0..40 {
+    var run = if seed < 30 { Run(Job.all[seed % 3]) } else { at_the_wrong_returns() }
+    if seed < 30 { hand_over(edit run, seed) }
+    film = run_amok(edit run, u32(seed), Gate.all)
+    listed = film.incidents.filter(it => it.mistake is :wrong_pen(_) | :over_limit)
+    expect listed.map(it => (it.first_tick, it.mistake, it.sheep.tag))
+      == costly_moments(film.frames)
+    expect film.incidents == film.incidents.sorted_by(it => it.first_tick)
+    for incident in listed { _ = seen.add(incident.mistake) }
+  }
+
+  // That's the limit, and all three gates.
+  expect seen.size == 4
 }
 
 test "a whole penful can be brought back calmly" {
