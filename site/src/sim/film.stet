@@ -53,6 +53,13 @@ pub fn Film.record(edit self, take frame: Frame) {
   @frames.push(frame)
 }
 
+// The film as it was at this tick. It's shot again, so that no incident has any of what came later.
+pub fn Film.up_to(self, tick: Int) -> Film {
+  var cut = Film(@frames[0])
+  for frame in @frames[1..=tick] { cut.record(frame) }
+  cut
+}
+
 // The ewe pen and the lamb pen have two gates each.
 table way_in(from: Pen, to: Pen) -> Gate {
   :holding | :ewes  => :ewe_return

@@ -1,12 +1,12 @@
 // The film of the current run, and how far the debrief has played it.
-import ../sim/film { Film, Incident }
+import ../sim/film { Incident }
 import ../sim/frame { Frame }
 import ../sim/ground { ticks_per_second }
-import ../sim/run { Run }
+import ./session
 
 const lead_up_ticks = 3 * ticks_per_second
 
-pub var film = Film(Run(:house).frame())
+pub live film = session.attempt.film
 
 // This is in ticks, and may fall between two.
 var position = 0.0
@@ -29,13 +29,6 @@ pub live spotlit: Incident? = if @chosen is some(index) and @tick == @stopping_t
 } else {
   none
 }
-
-pub fn begin_film(first: Frame) {
-  seek(0)
-  @film = Film(first)
-}
-
-pub fn record(next: Frame) { @film.record(next) }
 
 pub fn seek(to: Int) {
   @position = F64(to)

@@ -1,26 +1,27 @@
 // The run that's in the yards now, and the clock that drives it.
 import ../rules/gates { Gate }
 import ../sim/advice { Advice, advise }
+import ../sim/attempt { Attempt }
 import ../sim/frame { Frame }
 import ../sim/ground { tick_seconds, ticks_per_second }
 import ../sim/hand { Order }
 import ../sim/jobs { Job }
-import ../sim/old_hand
 import ../sim/run { Run }
 import ./logbook
 import ./replay
 
 pub type Phase = ready | working | paused | finished
 
-pub var run = Run(:house)
+pub var attempt = Attempt(Run(:house))
 pub var phase = Phase.ready
 
 // The old hand has the controls, and the player is only watching.
-pub var is_watching = false
+pub live is_watching = @attempt.origin == :watched
 
 pub var boss_says = Advice.open_yard_gate
 var said_at_tick = 0
 
+pub live run = @attempt.run
 pub live job = @run.job
 pub live score = @run.score()
 
@@ -41,16 +42,17 @@ pub live takes_orders = @is_her_turn and @phase != :paused
 var previous = Run(:house).frame()
 var part_of_tick = 0.0
 
-live latest = @run.frame()
+live latest = @attempt.film.frames[@run.ticks]
 pub live frame: Frame = @previous.toward(@latest, @part_of_tick)
 
-pub fn prepare(job: Job) {
-  @run = Run(job)
-  @previous = @run.frame()
-  replay.begin_film(@previous)
+pub fn prepare(job: Job) { set_up(Attempt(Run(job))) }
+
+fn set_up(take next: Attempt) {
+  replay.seek(0)
+  @attempt = next
+  @previous = @latest
   @phase = :ready
-  @is_watching = false
-  (@boss_says, @said_at_tick) = (advise(@run), 0)
+  (@boss_says, @said_at_tick) = (advise(@run), @run.ticks)
 }
 
 pub fn start() {
@@ -58,8 +60,7 @@ pub fn start() {
 }
 
 pub fn watch() {
-  prepare(@run.job)
-  @is_watching = true
+  set_up(Attempt(Run(@job), is_watched: true))
   start()
 }
 
@@ -78,15 +79,15 @@ pub fn finish() {
 pub fn walk(order: Order) {
   if not @is_her_turn { return }
   if @phase == :ready { start() }
-  @run.order = order
+  @attempt.give(order)
 }
 
-pub fn stand() { @run.order = :stand }
+pub fn stand() { @attempt.give(:stand) }
 
 pub fn toggle(gate: Gate) {
   if not @takes_orders { return }
   start()
-  @run.latches.toggle(gate)
+  @attempt.toggle(gate)
 }
 
 task keep_time {
@@ -111,10 +112,8 @@ fn advance(seconds: F64) {
 }
 
 fn tick() {
-  @previous = @run.frame()
-  if @is_watching { old_hand.work(edit @run) }
-  @run.tick()
-  replay.record(@latest)
+  @previous = @latest
+  @attempt.tick()
   hear_the_boss()
   if @run.is_over() { finish() }
 }
