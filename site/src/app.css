@@ -34,6 +34,20 @@ h1 { font-size: clamp(1.25rem, 4vw, 1.9rem) }
   font: 700 2rem var(--font-heading);
 }
 
+.practice {
+  position: absolute;
+  top: 0;
+  left: 0;
+  z-index: 1;
+  margin: 0;
+  padding: 0.15em 0.8em;
+  border-radius: 12px 0;
+  background: #17605a;
+  color: #fff;
+  font: 700 clamp(0.75rem, 1.6vw, 1.1rem) / 1.2 var(--font-heading);
+  pointer-events: none;
+}
+
 @media (width < 64rem) {
   main { grid-template-columns: minmax(0, 1fr); gap: 0.5rem; padding: 0.5rem 0.5rem 2rem }
 }
@@ -50,4 +64,5 @@ h1 { font-size: clamp(1.25rem, 4vw, 1.9rem) }
   header { grid-row: 3 }
   .stage { display: contents }
   .stage > :global(.yards) { position: sticky; top: 0.5rem; grid-row: 1 / 3 }
+  .practice { position: fixed; top: 0.5rem; left: 0.5rem }
 }

@@ -25,13 +25,14 @@ view Page() {
         <Board/>
         <GateBar/>
       }
+      if session.is_practice { <p class="practice">"Practice"</p> }
       if session.phase == :paused { <p class="paused">"Paused"</p> }
     </div>
     <aside class="panel">
       match session.phase {
-        :ready => <Briefing/>
-        :working | :paused => <Progress/>
-        :finished => <Debrief/>
+        :ready if not session.is_practice => <Briefing/>
+        :ready | :working | :paused => <Progress/>
+        :finished => <Debrief key={session.is_practice}/>
       }
     </aside>
     <div class="records">

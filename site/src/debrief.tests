@@ -149,7 +149,7 @@ test "a turnback shows her ahead of the shoulder, and is gone from the next run"
   expect tab.attribute(css(".behind"), "d") == "M0-370A370 370 0 0 0 0 370"
   expect tab.texts(css(".spotlight text")) == ["{meters.to_fixed(1)} m, ahead of her shoulder"]
 
-  tab.click(css(".incidents button"))
+  tab.click(css(".incidents li > button"))
   tab.click("Back to the yards")
   tab.click("Start work")
   wait(1s)

@@ -118,6 +118,10 @@ pub fn sort_by_the_warning(tab: BrowserTab, seconds: Int) {
   tab.press("1")
   tab.press("2")
   hold(tab, "down", 2.5s)
+  go_on_sorting(tab, seconds)
+}
+
+pub fn go_on_sorting(tab: BrowserTab, seconds: Int) {
   for fifth in 0..5 * seconds {
     if tab.count(css(".wrong-way")) > 0 { tab.press("space") }
     if fifth % 15 == 0 { hold(tab, "right", 200ms) } else { wait(200ms) }

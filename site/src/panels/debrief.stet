@@ -5,6 +5,7 @@ import ../state/logbook
 import ../state/replay
 import ../state/session
 import ./incidents { Incidents }
+import ./practice { BackToOriginal }
 import ./words { clock, clock_at }
 
 fn headline(score: Score) -> Str {
@@ -46,6 +47,7 @@ pub view Debrief() {
   }
   <Incidents/>
   <div class="actions">
+    <BackToOriginal/>
     <button class="primary" on.click={session.prepare(session.job)}>
       <Icon name={icons.rotate_ccw}/>"Back to the yards"
     </button>

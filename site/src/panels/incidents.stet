@@ -1,10 +1,14 @@
 // The mistakes of a finished run, each of which can be replayed.
+import icons { Icon }
 import ../rules/scoring { stress_limit }
 import ../sim/film { Incident }
 import ../sim/ground { distance, ticks_per_second }
 import ../state/replay
 import ../state/session
 import ./words { clock_at, mistake_class }
+
+// Trying a moment again starts this long before it.
+const run_up_ticks = 5 * ticks_per_second
 
 fn title(incident: Incident) -> Text {
   what = match incident.mistake {
@@ -56,8 +60,6 @@ pub view Incidents() {
     return
   }
 
-  worker = if session.is_watching { "The old hand" } else { "You" }
-
   <h3>"Pick a moment to replay"</h3>
   <ol class="incidents">
     for index, incident in replay.film.incidents key index {
@@ -73,8 +75,22 @@ pub view Incidents() {
             }
           </small>
         </button>
-        if is_chosen { <p>{explanation(incident, worker)}</p> }
+        if is_chosen { <Lesson incident={incident}/> }
       </li>
     }
   </ol>
+}
+
+view Lesson(incident: Incident) {
+  // It may have opened below the end of the list's box, or of the window.
+  task show_the_button { Window.scroll_into_view("try-again") }
+
+  worker = if session.attempt.is_old_hands(incident.first_tick) { "The old hand" } else { "You" }
+
+  <div class="lesson">
+    <p>{explanation(incident, worker)}</p>
+    <button id="try-again" on.click={session.take_over(max(0, incident.first_tick - run_up_ticks))}>
+      <Icon name={icons.footprints}/>"Try it again"
+    </button>
+  </div>
 }

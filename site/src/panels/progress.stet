@@ -3,15 +3,24 @@ import icons { Icon }
 import ../rules/scoring { stress_limit }
 import ../rules/stress { Gauge }
 import ../state/session
+import ./practice { BackToOriginal }
 import ./words { clock }
 
 pub view Progress() {
   live score = session.score
+  live is_waiting = session.phase == :ready
 
   // On a phone she may have scrolled down to start, which would leave the meter behind the yards.
-  task show_the_meter { Window.scroll_into_view("top") }
+  task show_the_meter {
+    restart on @is_waiting
 
-  <h2>{session.job.title}</h2>
+    Window.scroll_into_view("top")
+  }
+
+  <h2>
+    if session.is_practice { "Practice: " }
+    {session.job.title}
+  </h2>
   <StressMeter gauge={session.run.stress}/>
   <dl class="figures">
     <div><dt>"Right pen"</dt><dd>"{@score.right} of {@score.flock()}"</dd></div>
@@ -20,7 +29,13 @@ pub view Progress() {
   </dl>
   <div class="boss">
     <small>"The boss, from the rail"</small>
-    <p role="status">{session.boss_says.words}</p>
+    <p role="status">
+      if @is_waiting {
+        "It’s all as it was. The clock waits until you start it, walk or work a gate."
+      } else {
+        {session.boss_says.words}
+      }
+    </p>
   </div>
   if session.is_watching {
     <p class="muted">"Watch how little of the old hand’s circle ever touches the mob."</p>
@@ -34,9 +49,10 @@ pub view Progress() {
     </ul>
   }
   <div class="actions">
-    if session.phase == :paused {
+    if session.phase != :working {
       <button class="primary" on.click={session.start()}>
-        <Icon name={icons.play}/>"Carry on"
+        <Icon name={icons.play}/>
+        if @is_waiting { "Start the clock" } else { "Carry on" }
       </button>
     } else {
       <button on.click={session.pause()}><Icon name={icons.pause}/>"Pause"</button>
@@ -46,6 +62,7 @@ pub view Progress() {
     } else {
       <button on.click={session.finish()}><Icon name={icons.flag}/>"Finish and count"</button>
     }
+    <BackToOriginal/>
   </div>
 }
 

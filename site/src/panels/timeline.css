@@ -23,6 +23,11 @@ input::-moz-range-thumb { width: 5px; height: 100%; border: 0; border-radius: 3p
 .span.wrong-pen { fill: var(--wrong-pen); stroke: var(--paper); vector-effect: non-scaling-stroke }
 .span.over-limit { fill: var(--over-limit) }
 
+@media (width < 44rem) {
+  .timeline { flex-wrap: wrap; row-gap: 0.4rem }
+  .take-over { flex: 100% }
+}
+
 @media (height < 32rem) {
   .timeline { flex-wrap: wrap }
   .chart { flex-basis: 100%; order: 1 }

@@ -3,6 +3,7 @@ import icons { Icon }
 import ../rules/scoring { stress_limit }
 import ../sim/film { Mistake }
 import ../state/replay
+import ../state/session
 import ./words { clock_at, mistake_class }
 
 pub view Timeline() {
@@ -31,6 +32,13 @@ pub view Timeline() {
     <p class="readout">
       <b>{clock_at(replay.tick)}</b><span>"Stress {replay.frame.stress}%"</span>
     </p>
+    <button
+      class="take-over"
+      disabled={not session.attempt.can_take_over(replay.tick)}
+      on.click={session.take_over(replay.tick)}
+    >
+      "Take over from here"
+    </button>
   </div>
 }
 

@@ -16,8 +16,9 @@ data Move { latches: Latches, order: Order }
 
 data Stretch { start: Run, moves: List<Move> }
 
-// She started it fresh, the old hand did, or she took over an earlier one at this tick.
-pub type Origin = fresh | watched | practice(from: Int)
+// She started it fresh, the old hand did, or she took over at this tick. However many practices
+// came between, the original is the run that was started fresh.
+pub type Origin = fresh | watched | practice(from: Int, original: Frozen<Attempt>)
 
 pub type Attempt {
   pub readonly origin: Origin,
@@ -53,6 +54,12 @@ pub fn Attempt.tick(edit self) {
   if @run.ticks % stretch_ticks == 0 { @stretches.push(Stretch { start: @run, moves: [] }) }
 }
 
+pub fn Attempt.is_practice(self) -> Bool { @origin is :practice(_, _) }
+
+pub fn Attempt.original(self) -> Attempt {
+  if @origin is :practice(_, original) { original.value } else { self }
+}
+
 pub fn Attempt.is_old_hands(self, tick: Int) -> Bool { tick <= @old_hand_ticks }
 
 // There's nothing left to do at the last instant of a run that ended by itself.
@@ -67,7 +74,7 @@ pub fn Attempt.taken_over(self, tick: Int) -> Attempt {
   index = tick / stretch_ticks
   (start, moves) = (@stretches[index].start, @stretches[index].moves)
   var practice = Attempt {
-    origin: :practice(tick),
+    origin: :practice(tick, Frozen.of(@original())),
     run: start,
     film: @film.up_to(start.ticks),
     stretches: @stretches[..index] + [Stretch { start, moves: [] }],

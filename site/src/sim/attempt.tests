@@ -71,7 +71,7 @@ test "the old hand's moves are hers up to the earliest tick that was taken over"
   (tick, last_of_hers) = each((170, 130), (90, 90))
   again = practice.taken_over(tick)
   expect again.is_old_hands(last_of_hers) and not again.is_old_hands(last_of_hers + 1)
-  expect again.origin == :practice(tick)
+  expect again.origin == :practice(tick, Frozen.of(watched))
 }
 
 test "a practice ends when the original did, by being sorted or after twenty minutes" {

@@ -15,6 +15,8 @@ pub type Phase = ready | working | paused | finished
 pub var attempt = Attempt(Run(:house))
 pub var phase = Phase.ready
 
+pub live is_practice = @attempt.is_practice()
+
 // The old hand has the controls, and the player is only watching.
 pub live is_watching = @attempt.origin == :watched
 
@@ -26,7 +28,8 @@ pub live job = @run.job
 pub live score = @run.score()
 
 // Standing idle is calm, but it isn't a run.
-live is_entered = @phase == :finished and not @is_watching and @score.unsorted < @score.flock()
+live is_entered =
+  @phase == :finished and @attempt.origin == :fresh and @score.unsorted < @score.flock()
 
 // Where a finished run stands in the logbook. Of runs that tie, the newest is listed last.
 pub live place: Int? = if @is_entered {
@@ -64,15 +67,26 @@ pub fn watch() {
   start()
 }
 
+pub fn take_over(at_tick: Int) { set_up(@attempt.taken_over(at_tick)) }
+
+pub fn back_to_original() {
+  set_up(@attempt.original())
+  show_debrief()
+}
+
 pub fn pause() {
   if @phase == :working { @phase = :paused }
 }
 
 pub fn finish() {
-  if @phase is :ready | :finished { return }
+  if @phase == :finished { return }
+  show_debrief()
+  if @is_entered { logbook.enter(@job, @score) }
+}
+
+fn show_debrief() {
   @phase = :finished
   replay.seek(@run.ticks)
-  if @is_entered { logbook.enter(@job, @score) }
 }
 
 // Her first move starts the clock. One that's made during a pause waits for it to end.
