@@ -186,6 +186,95 @@ test "in a practice of the old hand's run, each moment names whoever had the con
   expect tab.stored(:local, "logbook") is none
 }
 
+fn comparison(tab: BrowserTab) -> List<Text> {
+  expect tab.texts(css(".comparison th")) == ["Result", "Practice", "Original"]
+  tab.texts(css(".comparison td")).chunks(3).map(cells => cells.join(" | "))
+}
+
+test "a practice is set beside the run that was started fresh, and leaves the logbook as it was" {
+  set_time_limit(5m)
+  tab = open_yards()
+  driving.ease_them_through(tab)
+  tab.click("Finish and count")
+  (debrief, logbook) = (tab.screen(), tab.stored(:local, "logbook"))
+  expect tab.count(css(".takeover, .comparison")) == 0
+
+  replay_moment(tab, 1)
+  tab.click("Try it again")
+  tab.click("Start the clock")
+  driving.go_on_sorting(tab, 45)
+  expect tab.is_visible("Calm and clean") and moments(tab).is_empty()
+  expect tab.is_visible("Practice from 0:46. It isn’t entered in your logbook.")
+  expect comparison(tab) == [
+    "Right pen | 9 of 9 | 5 of 9",
+    "Wrong pen | 0 | 4",
+    "Peak stress | 0% | 0%",
+    "Time | {tab.texts(css(".readout b"))[0]} | 1:26",
+  ]
+  expect not tab.has_text(css("main"), "It’s number") and not tab.is_visible("This run")
+  expect tab.stored(:local, "logbook") == logbook
+
+  if each(false, true) {
+    take_over_at(tab, 0)
+    expect tab.texts(css(".gate strong")) == ["Shut", "Shut", "Shut", "Shut", "To the ewe pen"]
+    tab.click("Finish and count")
+    expect comparison(tab)[..2] == ["Right pen | 0 of 9 | 5 of 9", "Wrong pen | 0 | 4"]
+    expect tab.texts(css(".takeover")) == ["Took over at 0:00"]
+  }
+
+  tab.click("Back to the original run")
+  expect tab.screen() == debrief and moments(tab).size == 4
+  expect tab.is_visible("It’s number 1 of 1 in your logbook.")
+  tab.reload()
+  expect tab.stored(:local, "logbook") == logbook
+  expect tab.texts(css(".standings td")) == ["1", "0%", "5 of 9", "1:26"]
+}
+
+test "the chart marks where she took over, and the stress and time are set beside the original's" {
+  tab = after_a_chase()
+  take_over_at(tab, 40)
+  walk_route(tab, "uuuuuu")
+  tab.click("Finish and count")
+
+  // That's tick 40, of the 101 from 0 to 100.
+  expect tab.count(css(".takeover[style*='left: 39.6%']")) == 1
+  expect tab.texts(css(".takeover")) == ["Took over at 0:02"]
+  expect comparison(tab)[2..] == ["Peak stress | 0% | 72%", "Time | 0:05 | 0:06"]
+}
+
+// Whether all of this is on the screen, and clear of the yards that stay at the top of it.
+fn is_below_the_stage(tab: BrowserTab, target: Str, height: F64) -> Bool {
+  (stage, box) = (tab.bounding_box(css(".stage")), tab.bounding_box(target))
+  stage.y + stage.height <= box.y and box.y + box.height <= height
+}
+
+test "on an upright phone, each step of a practice comes into sight and fits the screen" {
+  set_time_limit(120s)
+  tab = after_a_chase()
+  tab.resize(390, 750)
+  tab.tap(css(".incidents li > button"))
+  wait(1s)
+  expect is_below_the_stage(tab, "Try it again", 750)
+  tab.tap("Try it again")
+  wait(1s)
+  expect is_below_the_stage(tab, "Start the clock", 750)
+    and tab.bounding_box(css(".practice")).y >= 0
+  expect not tab.overflows_horizontally(css("html"))
+
+  tab.tap("Finish and count")
+  wait(1s)
+  expect is_below_the_stage(tab, css(".comparison"), 750)
+  expect not tab.overflows_horizontally(css("html"))
+  expect tab.bounding_box(css(".comparison td:last-child", text: "72%")).x < 340
+
+  tab.tap("Back to the original run")
+  wait(1s)
+  expect is_below_the_stage(tab, css("h2", text: "Too rough"), 750)
+  tab.tap("Take over from here")
+  wait(1s)
+  expect is_below_the_stage(tab, "Start the clock", 750)
+}
+
 test "going back shows the original's debrief, from a practice that's at any stage" {
   tab = after_a_chase()
   (debrief, last) = (tab.screen(), picture(tab, 9))

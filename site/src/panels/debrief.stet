@@ -5,7 +5,7 @@ import ../state/logbook
 import ../state/replay
 import ../state/session
 import ./incidents { Incidents }
-import ./practice { BackToOriginal }
+import ./practice { BackToOriginal, Comparison }
 import ./words { clock, clock_at }
 
 fn headline(score: Score) -> Str {
@@ -20,11 +20,16 @@ pub view Debrief() {
 
   // The focus comes here, so that a last press of Space doesn't land on a button.
   <h2 tabindex="-1" autofocus class.danger={not @score.is_calm()}>{headline(@score)}</h2>
-  <dl class="figures">
-    <div><dt>"Right pen"</dt><dd>"{@score.right} of {@score.flock()}"</dd></div>
-    <div><dt>"Wrong pen"</dt><dd>{@score.wrong}</dd></div>
-    <div><dt>"Time"</dt><dd>{clock(@score.seconds)}</dd></div>
-  </dl>
+  if session.attempt.origin is :practice(from, original) {
+    <p><b>"Practice"</b>" from {clock_at(from)}. It isn’t entered in your logbook."</p>
+    <Comparison practice={@score} original={original.run.score()}/>
+  } else {
+    <dl class="figures">
+      <div><dt>"Right pen"</dt><dd>"{@score.right} of {@score.flock()}"</dd></div>
+      <div><dt>"Wrong pen"</dt><dd>{@score.wrong}</dd></div>
+      <div><dt>"Time"</dt><dd>{clock(@score.seconds)}</dd></div>
+    </dl>
+  }
   <p class="peak">
     if @score.peak_stress == 0 {
       "Not one of them was frightened."

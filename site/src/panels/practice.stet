@@ -1,6 +1,43 @@
 // What a practice adds to the panels.
+import fields
 import icons { Icon }
+import extra/data_table
+import ../rules/scoring { Score }
 import ../state/session
+import ./words { clock }
+
+data Measure { name: Text, practice: Text, original: Text }
+Measure is fields.Fields
+
+fn measures(practice: Score, original: Score) -> List<Measure> {
+  [
+    Measure {
+      name: "Right pen",
+      practice: "{practice.right} of {practice.flock()}",
+      original: "{original.right} of {original.flock()}",
+    },
+    Measure { name: "Wrong pen", practice: "{practice.wrong}", original: "{original.wrong}" },
+    Measure {
+      name: "Peak stress",
+      practice: "{practice.peak_stress}%",
+      original: "{original.peak_stress}%",
+    },
+    Measure { name: "Time", practice: clock(practice.seconds), original: clock(original.seconds) },
+  ]
+}
+
+pub view Comparison(practice: Score, original: Score) {
+  live columns = [
+    data_table.column("name", "Result", sortable: false),
+    data_table.column("practice", "Practice", sortable: false, numeric: true),
+    data_table.column("original", "Original", sortable: false, numeric: true),
+  ]
+  live table = data_table.table(measures(practice, original), row => row.name, @columns)
+
+  <div class="comparison">
+    <data_table.Table table={@table} label="The practice beside the original run" cards={false}/>
+  </div>
+}
 
 pub view BackToOriginal() {
   if session.is_practice {

@@ -23,6 +23,10 @@ input::-moz-range-thumb { width: 5px; height: 100%; border: 0; border-radius: 3p
 .span.wrong-pen { fill: var(--wrong-pen); stroke: var(--paper); vector-effect: non-scaling-stroke }
 .span.over-limit { fill: var(--over-limit) }
 
+.takeover { position: absolute; inset-block: 0; border-left: 2px dotted var(--foreground) }
+.takeover span { position: absolute; top: 34%; left: 0.3rem; font-size: 0.7rem; font-weight: 600; line-height: 1; white-space: nowrap }
+.takeover.late span { left: auto; right: 0.4rem }
+
 @media (width < 44rem) {
   .timeline { flex-wrap: wrap; row-gap: 0.4rem }
   .take-over { flex: 100% }

@@ -19,6 +19,7 @@ pub view Timeline() {
       <StressChart/>
       <IncidentSpans/>
       <small style.bottom="{stress_limit}%">"Stress limit"</small>
+      if session.attempt.origin is :practice(from, _) { <TakeoverMark tick={from}/> }
       <input
         type="range"
         aria-label="Replay position"
@@ -39,6 +40,15 @@ pub view Timeline() {
     >
       "Take over from here"
     </button>
+  </div>
+}
+
+// Its words go on whichever side has more room.
+view TakeoverMark(tick: Int) {
+  percent = (100 * F64(tick) / F64(replay.film.frames.size)).round_to(2)
+
+  <div class="takeover" class.late={percent > 50} style.left="{percent}%">
+    <span>"Took over at {clock_at(tick)}"</span>
   </div>
 }
 

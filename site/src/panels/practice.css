@@ -1,0 +1,3 @@
+/* The rows are close, to leave room for the moments below them. */
+.comparison :global(:is(th, td)) { height: auto; padding-block: 0.2rem }
+.comparison :global(td:nth-child(2)) { font-weight: 700 }
