@@ -13,10 +13,7 @@ fn ringed_tag(tab: BrowserTab, kind: Str) -> Text {
 
 test "each sheep who's sent the wrong way at the sorting gate has a moment of her own" {
   set_time_limit(120s)
-  (kind, title, count, gateway) = each(
-    ("lamb", "Lamb in the ewe pen", 4, "M2170 750L2050 705"),
-    ("ewe", "Ewe in the lamb pen", 5, "M2170 750L2050 795"),
-  )
+  (kind, title, count) = each(("lamb", "Lamb in the ewe pen", 4), ("ewe", "Ewe in the lamb pen", 5))
   tab = open_yards()
   if kind == "ewe" { tab.press("space") }
   driving.ease_them_through(tab)
@@ -36,7 +33,6 @@ test "each sheep who's sent the wrong way at the sorting gate has a moment of he
       == "You let this {kind} in by the sorting gate. "
         + "Next time, swing it to the {kind} pen before she reaches it."
     expect tab.texts(css(".spotlight text")) == ["In by the sorting gate"]
-    expect tab.attribute(css(".gateway"), "d") == gateway
   }
 }
 
@@ -64,7 +60,7 @@ test "lambs who are driven through the ewe return are put down to that gate" {
   expect tab.texts(css(".incidents p")).join("")
     == "You let this lamb in by the ewe return. "
       + "Next time, open it only to bring a stray out, and shut it behind her."
-  expect tab.attribute(css(".gateway"), "d") == "M900 100L900 300"
+  expect tab.texts(css(".spotlight text")) == ["In by the ewe return"]
 }
 
 test "a lamb who's brought round to her own pen keeps her moment, which is marked as put right" {

@@ -20,11 +20,14 @@ input::-moz-range-thumb { width: 5px; height: 100%; border: 0; border-radius: 3p
 
 .span { fill: var(--alarm) }
 .span.turnback { fill: var(--turnback) }
-.span.wrong-pen { fill: var(--wrong-pen); stroke: var(--paper); vector-effect: non-scaling-stroke }
-.span.over-limit { fill: var(--over-limit) }
+.span.wrong-pen { color: var(--wrong-pen) }
+.span.over-limit { color: var(--over-limit) }
+
+/* These may last just one tick, and the stroke keeps them a few pixels wide even on a phone. */
+.span:is(.wrong-pen, .over-limit) { fill: currentColor; stroke: currentColor; stroke-width: 3; stroke-linejoin: round; vector-effect: non-scaling-stroke }
 
 .takeover { position: absolute; inset-block: 0; border-left: 2px dotted var(--foreground) }
-.takeover span { position: absolute; top: 34%; left: 0.3rem; font-size: 0.7rem; font-weight: 600; line-height: 1; white-space: nowrap }
+.takeover span { position: absolute; top: 40%; left: 0.3rem; font-size: 0.7rem; font-weight: 600; line-height: 1; white-space: nowrap }
 .takeover.late span { left: auto; right: 0.4rem }
 
 @media (width < 44rem) {

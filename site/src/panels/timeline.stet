@@ -56,7 +56,7 @@ view TakeoverMark(tick: Int) {
 table span_top(mistake: Mistake) -> Int {
   :jam(_)       => 90
   :turnback     => 80
-  :wrong_pen(_) => 70
+  :wrong_pen(_) => 65
   :over_limit   => 100 - stress_limit - 5
 }
 

@@ -7,6 +7,5 @@
 .behind { fill: #1fae4d; opacity: 0.22 }
 .blocked { stroke: #e5261a; stroke-width: 16 }
 .shut-gate { stroke: #ff4b3e; stroke-width: 26 }
-.gateway { stroke: #ff4b3e; stroke-width: 16; stroke-dasharray: 14 28 }
 
 text { fill: #fff; stroke: #1e1508; stroke-width: 10; paint-order: stroke; font: 700 56px var(--font-heading); text-anchor: middle }

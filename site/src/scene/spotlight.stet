@@ -1,6 +1,4 @@
 // Marks up the moment that an incident began: who it was, where the hand stood, and what was wrong.
-import ../rules/gates { Gate, last_notch }
-import ../rules/plan { Pen }
 import ../sim/film { Incident }
 import ../sim/frame { Figure }
 import ../sim/ground { Vec, direction, distance, eastward }
@@ -18,8 +16,7 @@ pub view Spotlight(incident: Incident) {
     match incident.mistake {
       :turnback => <ShoulderLine sheep={sheep}/>
       :jam(_) => <Blockage incident={incident}/>
-      :wrong_pen(gate) => <path class="gateway" d={gateway_line(gate, sheep.pen)}/>
-      :over_limit => {}
+      :wrong_pen(_) | :over_limit => {}
     }
     if incident.mistake is not :wrong_pen(_) {
       <path class="range" d="M{cm(hand.x)} {cm(hand.y)}L{cm(sheep.at.x)} {cm(sheep.at.y)}"/>
@@ -37,12 +34,6 @@ fn caption(incident: Incident) -> Text {
     :wrong_pen(gate) => "In by the {gate.title.lower_ascii()}"
     :over_limit => "{range}, and {incident.sheep.plight()}"
   }
-}
-
-// Where a gate stands when it shuts this pen.
-fn gateway_line(gate: Gate, pen: Pen) -> Text {
-  leaf = gate.leaf(if gate == :sorting and pen == :ewes { last_notch } else { 0 })
-  "M{leaf.from.x / 10} {leaf.from.y / 10}L{leaf.to.x / 10} {leaf.to.y / 10}"
 }
 
 view ShoulderLine(sheep: Figure) {
@@ -64,7 +55,11 @@ view Blockage(incident: Incident) {
     <path class="blocked" d="M75 0h70m-28-28l28 28l-28 28M170-55v110"/>
   </g>
   if incident.mistake == :jam(:shut_gate) {
-    <path class="blocked shut-gate" d={gateway_line(way_out(sheep.pen).gate, sheep.pen)}/>
+    leaf = way_out(sheep.pen).gate.leaf(0)
+    <path
+      class="blocked shut-gate"
+      d="M{leaf.from.x / 10} {leaf.from.y / 10}L{leaf.to.x / 10} {leaf.to.y / 10}"
+    />
   }
 }
 
