@@ -80,15 +80,42 @@ test "on the screen, the fences, the gates and the sheep are all to one scale" {
   }
 }
 
-test "each sheep wears her own kind's mark, and each big pen's count is written inside it" {
+test "each sheep wears her own kind's mark, and each pen's sign is inside it or points there" {
   tab = open_yards()
   tab.click("Hill mob")
   expect tab.count(css(".sheep.ewe .stripe")) == 13 and tab.count(css(".sheep.lamb .spot")) == 13
-  for pen in [Pen.holding, Pen.ewes, Pen.lambs] {
+  for pen in Pen.all {
     (x, y) = place_of(tab, ".sign.{pen.name}")
     expect pen_at(to_point(vec2(x, y) / 100)) == pen
     expect tab.texts(css(".sign.{pen.name} .pen-name")) == [pen.title]
   }
+}
+
+test "each count is beside its own pen's name, and big enough to read, even on a phone" {
+  tab = open_yards()
+  tab.resize(each(320, 390, 1280), 800)
+  tab.click("Hill mob")
+  for pen in Pen.all {
+    expect tab.texts(css(".count.{pen.name}")) == [if pen == :holding { "26" } else { "0" }]
+    count = tab.bounding_box(css(".count.{pen.name}"))
+    expect count.height >= 13
+
+    // A count is on its board, or just under its name.
+    reach = test_tabs.BoundingBox { ..count, y: count.y - 3, height: count.height + 3 }
+    for other in Pen.all {
+      expect reach.overlaps(tab.bounding_box(css(".sign.{other.name}"))) == (other == pen)
+    }
+  }
+}
+
+test "the counts are drawn over the hand, the sheep and the replay's shade" {
+  tab = open_yards()
+  expect tab.count(css(".latch ~ .count")) == 5
+  driving.chase_one(tab)
+  tab.click("Finish and count")
+  driving.replay_moment(tab, 1)
+  expect tab.count(css(".sheep ~ .hand ~ .spotlight ~ .count")) == 5
+  expect tab.count(css(".count ~ :not(.count)")) == 0
 }
 
 test "her circle is the flight zone of the mob that she's working" {

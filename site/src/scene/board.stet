@@ -28,18 +28,19 @@ pub view Board() {
     on.mousedown={if event.button == right_button { session.toggle(:sorting) }}
     on.contextmenu={event.prevent_default()}
   >
-    <Scene frame={session.frame} flight_zone={session.job.flight_zone}/>
-    if session.phase == :ready {
-      <text class="you" x={cm(session.run.hand.at.x + 0.9)} y={cm(session.run.hand.at.y + 1)}>
-        "You"
-      </text>
-    }
-    if session.takes_orders {
-      if session.run.order is :walk_to(goal) and goal != session.run.hand.at {
-        <circle class="goal" cx={cm(goal.x)} cy={cm(goal.y)} r="18"/>
+    <Scene frame={session.frame} flight_zone={session.job.flight_zone}>
+      if session.phase == :ready {
+        <text class="you" x={cm(session.run.hand.at.x + 0.9)} y={cm(session.run.hand.at.y + 1)}>
+          "You"
+        </text>
       }
-      for gate in Gate.all { <Latch gate={gate}/> }
-    }
+      if session.takes_orders {
+        if session.run.order is :walk_to(goal) and goal != session.run.hand.at {
+          <circle class="goal" cx={cm(goal.x)} cy={cm(goal.y)} r="18"/>
+        }
+        for gate in Gate.all { <Latch gate={gate}/> }
+      }
+    </Scene>
   </svg>
 }
 

@@ -12,7 +12,8 @@ pub view ReplayBoard() {
     role="img"
     aria-label="A replay of the yards"
   >
-    <Scene frame={replay.frame} flight_zone={session.job.flight_zone}/>
-    if replay.spotlit is some(incident) { <Spotlight incident={incident}/> }
+    <Scene frame={replay.frame} flight_zone={session.job.flight_zone}>
+      if replay.spotlit is some(incident) { <Spotlight incident={incident}/> }
+    </Scene>
   </svg>
 }

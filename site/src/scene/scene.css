@@ -1,10 +1,3 @@
-.sign { fill: #5e4020; text-anchor: middle; font-family: var(--font-heading); font-weight: 700 }
-.sign.ewes { fill: #8a3508 }
-.sign.lambs { fill: #174c7c }
-.pen-name { font-size: 40px; letter-spacing: 2px }
-.pen-count { font-size: 92px; opacity: 0.8 }
-:is(.forcing, .race) .pen-count { font-size: 60px }
-
 .zone { fill: #fff; fill-opacity: 0.1; stroke: #fff; stroke-opacity: 0.7; stroke-width: 4; stroke-dasharray: 4 18; stroke-linecap: round }
 
 .leaf { --paint: #e4e9ea; stroke-linecap: round }
@@ -15,8 +8,3 @@
 
 .arrow { fill: none; stroke: var(--ewe); stroke-width: 18; stroke-linecap: round; stroke-linejoin: round; opacity: 0.75 }
 .arrow.to-lambs { stroke: var(--lamb) }
-
-@media (width < 44rem) {
-  :is(.holding, .ewes, .lambs) .pen-name { font-size: 68px }
-  :is(.forcing, .race) .pen-count { font-size: 80px }
-}
