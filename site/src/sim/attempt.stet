@@ -1,6 +1,8 @@
 // A run and its film, with all that it takes to go back to any tick of it and take over.
 import ../rules/gates { Gate }
-import ./film { Film }
+import ../rules/scoring { judge, stress_limit }
+import ./film { Film, has_over_limit, has_wrong_pen }
+import ./frame { Frame }
 import ./ground { ticks_per_second }
 import ./hand { Order }
 import ./latches { Latches }
@@ -28,8 +30,36 @@ pub type Attempt {
   // The old hand had the controls for this many ticks, from the start.
   old_hand_ticks: Int = 0,
 }
+  claim @film.frames.size == @run.ticks + 1 and is_filmed(@run, @film.frames)
+  claim every stretch in @stretches { is_filmed(stretch.start, @film.frames) }
+  claim every i, stretch in @stretches { stretch.start.ticks == i * stretch_ticks }
+  claim @stretches.size == @run.ticks / stretch_ticks + 1
+  claim not @film.frames[0].has_stray()
+
+// These frames have this run's strays at its tick, and by then they've shown it if it's rough.
+spec fn is_filmed(run: Run, frames: [Frame]) -> Bool {
+  run.ticks < frames.size
+    and frames[run.ticks].figures.size == run.yards.animals.size
+    and (every i, animal in run.yards.animals {
+      frames[run.ticks].figures[i].is_stray() == (judge(animal) == :wrong)
+    })
+    and (run.stress.peak <= stress_limit
+      or any tick in 1..=run.ticks { frames[tick].stress > stress_limit })
+}
+
+// Every rough run, and every sheep who's in the wrong pen, has a moment in the debrief.
+pub proof fn no_mistake_is_missed(attempt: Attempt) {
+  claim attempt.run.score().is_calm() or has_over_limit(attempt.film.incidents)
+  claim every i, animal in attempt.run.yards.animals {
+    if judge(animal) == :wrong {
+      has_wrong_pen(attempt.film.incidents, attempt.run.flock[i].tag)
+    }
+  }
+}
 
 pub fn Attempt.new(run: Run, is_watched: Bool = false) -> Attempt {
+  require run.ticks == 0 and run.score().is_calm() and run.score().wrong == 0
+
   Attempt {
     origin: if is_watched { :watched } else { :fresh },
     run,

@@ -25,12 +25,31 @@ pub data Incident {
 
 pub type Film { pub readonly frames: List<Frame>, pub readonly incidents: List<Incident> }
   claim @frames.size > 0
+  // If the stress goes over the limit, or a sheep ends up in the wrong pen, there's an incident.
+  claim every tick in 1..@frames.size {
+    if @frames[tick].stress > stress_limit { has_over_limit(@incidents) }
+  }
+  claim every i, sheep in @frames[@frames.size - 1].figures {
+    if sheep.is_stray() and not @frames[0].has_stray() { has_wrong_pen(@incidents, i + 1) }
+  }
+
+pub spec fn has_over_limit(incidents: [Incident]) -> Bool {
+  any incident in incidents { incident.mistake == :over_limit }
+}
+
+pub spec fn has_wrong_pen(incidents: [Incident], tag: Int) -> Bool {
+  any incident in incidents {
+    incident.mistake is :wrong_pen(_) and incident.sheep.tag == tag
+  }
+}
 
 pub fn Film.new(take first: Frame) -> Film { Film { frames: [first], incidents: [] } }
 
 pub fn Film.last_tick(self) -> Int { @frames.size - 1 }
 
 pub fn Film.record(edit self, take frame: Frame) {
+  claim identical(@frames, old @frames + [old frame])
+
   (tick, hand) = (@frames.size, frame.hand.at)
   for index, sheep in frame.figures {
     match sheep.trouble {
@@ -39,9 +58,9 @@ pub fn Film.record(edit self, take frame: Frame) {
       some(:balk) | none => {}
     }
 
-    came_from = @frames[tick - 1].figures[index].pen
-    if sheep.is_stray() and sheep.pen != came_from {
-      @incidents.push(begun(:wrong_pen(way_in(came_from, sheep.pen)), sheep, hand, tick))
+    before = @frames[tick - 1].figures[index]
+    if sheep.is_stray() and not before.is_stray() {
+      @incidents.push(begun(:wrong_pen(way_in(before.pen, sheep.pen)), sheep, hand, tick))
     }
   }
 
@@ -55,6 +74,8 @@ pub fn Film.record(edit self, take frame: Frame) {
 
 // The film as it was at this tick. It's shot again, so that no incident has any of what came later.
 pub fn Film.up_to(self, tick: Int) -> Film {
+  claim identical(result.frames[..], @frames[..=tick])
+
   var cut = Film(@frames[0])
   for frame in @frames[1..=tick] { cut.record(frame) }
   cut

@@ -39,9 +39,11 @@ pub type Frame {
   // In every frame, live or replayed, the pen counts add up to the sheep that are drawn.
   claim @counts.size == Pen.all.size and @counts.sum() == @figures.size
   claim @tips.size == Gate.all.size
+  claim every i, figure in @figures { figure.tag == i + 1 }
 
 pub fn Frame.new(yards: Yards, flock: [Sheep], hand: Hand, stress: Percent) -> Frame {
   proved require flock.size == yards.animals.size
+  proved require every i, sheep in flock { sheep.tag == i + 1 }
 
   Frame {
     figures: flock.map(it => Figure {
@@ -58,6 +60,10 @@ pub fn Frame.new(yards: Yards, flock: [Sheep], hand: Hand, stress: Percent) -> F
     tips: Gate.all.map(gate => to_vec(yards.leaf(gate).to)),
     counts: Pen.all.map(pen => count_in(yards.animals, pen)),
   }
+}
+
+pub spec fn Frame.has_stray(self) -> Bool {
+  any figure in @figures { figure.is_stray() }
 }
 
 pub fn Frame.tip(self, gate: Gate) -> Vec { @tips[Int(gate)] }

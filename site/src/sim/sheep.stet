@@ -31,7 +31,8 @@ pub data Sheep {
 // Each sheep is the animal that the rules know, and stands where they've put her.
 pub spec fn matches(flock: [Sheep], animals: [Animal]) -> Bool {
   flock.size == animals.size and every i, animal in animals {
-    flock[i].kind == animal.kind
+    flock[i].tag == i + 1
+      and flock[i].kind == animal.kind
       and identical(flock[i].at, to_vec(animal.spot))
       and flock[i].pen == pen_at(animal.spot)
   }
