@@ -35,6 +35,9 @@ pub type Attempt {
   claim every i, stretch in @stretches { stretch.start.ticks == i * stretch_ticks }
   claim @stretches.size == @run.ticks / stretch_ticks + 1
   claim not @film.frames[0].has_stray()
+  claim every i, stretch in @stretches {
+    stretch.moves.size == min(stretch_ticks, @run.ticks - i * stretch_ticks)
+  }
 
 // These frames have this run's strays at its tick, and by then they've shown it if it's rough.
 spec fn is_filmed(run: Run, frames: [Frame]) -> Bool {
@@ -68,11 +71,22 @@ pub fn Attempt.new(run: Run, is_watched: Bool = false) -> Attempt {
   }
 }
 
-pub fn Attempt.give(edit self, order: Order) { @run.order = order }
+pub fn Attempt.give(edit self, order: Order) {
+  claim identical(@origin, old @origin)
 
-pub fn Attempt.toggle(edit self, gate: Gate) { @run.latches.toggle(gate) }
+  @run.order = order
+}
+
+pub fn Attempt.toggle(edit self, gate: Gate) {
+  claim identical(@origin, old @origin)
+
+  @run.latches.toggle(gate)
+}
 
 pub fn Attempt.tick(edit self) {
+  // A practice stays a practice, and the original that it holds isn't touched.
+  claim identical(@origin, old @origin)
+
   if @origin == :watched {
     old_hand.work(edit @run)
     @old_hand_ticks += 1
@@ -87,6 +101,11 @@ pub fn Attempt.tick(edit self) {
 pub fn Attempt.is_practice(self) -> Bool { @origin is :practice(_, _) }
 
 pub fn Attempt.original(self) -> Attempt {
+  claim match @origin {
+    :fresh | :watched => identical(result, self)
+    :practice(_, original) => identical(result, original.value)
+  }
+
   if @origin is :practice(_, original) { original.value } else { self }
 }
 
@@ -100,6 +119,10 @@ pub fn Attempt.can_take_over(self, tick: Int) -> Bool {
 // A practice that has all that happened up to this tick, and nothing that came after it.
 pub fn Attempt.taken_over(self, tick: Int) -> Attempt {
   require @can_take_over(tick)
+  claim result.origin is :practice(from, original)
+    and from == tick
+    and identical(original.value, @original())
+  claim result.run.ticks == tick and result.run.order == :stand
 
   index = tick / stretch_ticks
   (start, moves) = (@stretches[index].start, @stretches[index].moves)
@@ -111,7 +134,9 @@ pub fn Attempt.taken_over(self, tick: Int) -> Attempt {
     old_hand_ticks: min(@old_hand_ticks, tick),
   }
 
-  for move in moves[..tick % stretch_ticks] {
+  for done, move in moves[..tick % stretch_ticks] {
+    invariant practice.run.ticks == start.ticks + done
+
     practice.run.latches = move.latches
     practice.give(move.order)
     practice.tick()

@@ -2,6 +2,7 @@
 import json { Json }
 import storage
 import ../rules/scoring { Score, ranked }
+import ../sim/attempt { Attempt }
 import ../sim/jobs { Job }
 
 data Entry { job: Job, score: Score }
@@ -12,8 +13,12 @@ Logbook is Json
 
 live logbook = storage.slot("logbook", Logbook {})
 
-pub fn enter(job: Job, score: Score) {
-  @logbook.change(it => it.entries.push(Entry { job, score }))
+pub fn enter(attempt: Attempt) {
+  // Neither a practice nor the old hand's run ever gets here.
+  proved require attempt.origin is :fresh
+
+  entry = Entry { job: attempt.run.job, score: attempt.run.score() }
+  @logbook.change(it => it.entries.push(entry))
 }
 
 // A job's runs, best first.

@@ -81,7 +81,7 @@ pub fn pause() {
 pub fn finish() {
   if @phase == :finished { return }
   show_debrief()
-  if @is_entered { logbook.enter(@job, @score) }
+  if @is_entered { logbook.enter(@attempt) }
 }
 
 fn show_debrief() {
