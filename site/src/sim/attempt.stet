@@ -18,6 +18,24 @@ data Move { latches: Latches, order: Order }
 
 data Stretch { start: Run, moves: List<Move> }
 
+fn with_controls(take run: Run, latches: Latches, order: Order) -> Run {
+  run.latches = latches
+  run.order = order
+  run
+}
+
+// A run has no clock and no dice, so this goes by nothing but the run and the move.
+fn after(take run: Run, move: Move) -> Run {
+  var next = with_controls(run, move.latches, move.order)
+  next.tick()
+  next
+}
+
+spec fn after_all(start: Run, moves: [Move]) -> Run {
+  last = moves.last() else return start
+  after(after_all(start, moves[..moves.size - 1]), last)
+}
+
 // She started it fresh, the old hand did, or she took over at this tick. However many practices
 // came between, the original is the run that was started fresh.
 pub type Origin = fresh | watched | practice(from: Int, original: Frozen<Attempt>)
@@ -35,9 +53,19 @@ pub type Attempt {
   claim every i, stretch in @stretches { stretch.start.ticks == i * stretch_ticks }
   claim @stretches.size == @run.ticks / stretch_ticks + 1
   claim not @film.frames[0].has_stray()
+  claim identical(@run, with_controls(run_at(@stretches, @run.ticks), @run.latches, @run.order))
   claim every i, stretch in @stretches {
     stretch.moves.size == min(stretch_ticks, @run.ticks - i * stretch_ticks)
   }
+
+// The whole run as it was just after this tick.
+spec fn run_at(stretches: [Stretch], tick: Int) -> Run {
+  require 0 <= tick and tick / stretch_ticks < stretches.size
+  require tick % stretch_ticks <= stretches[tick / stretch_ticks].moves.size
+
+  stretch = stretches[tick / stretch_ticks]
+  after_all(stretch.start, stretch.moves[..tick % stretch_ticks])
+}
 
 // These frames have this run's strays at its tick, and by then they've shown it if it's rough.
 spec fn is_filmed(run: Run, frames: [Frame]) -> Bool {
@@ -72,13 +100,13 @@ pub fn Attempt.new(run: Run, is_watched: Bool = false) -> Attempt {
 }
 
 pub fn Attempt.give(edit self, order: Order) {
-  claim identical(@origin, old @origin)
+  claim identical(@origin, old @origin) and identical(@stretches, old @stretches)
 
   @run.order = order
 }
 
 pub fn Attempt.toggle(edit self, gate: Gate) {
-  claim identical(@origin, old @origin)
+  claim identical(@origin, old @origin) and identical(@stretches, old @stretches)
 
   @run.latches.toggle(gate)
 }
@@ -87,13 +115,30 @@ pub fn Attempt.tick(edit self) {
   // A practice stays a practice, and the original that it holds isn't touched.
   claim identical(@origin, old @origin)
 
+  // This tick is remembered just as it is, and so are all those before it.
+  claim identical(run_at(@stretches, @run.ticks), @run)
+  claim every tick in 0..@run.ticks {
+    identical(run_at(@stretches, tick), run_at(old @stretches, tick))
+  }
+
   if @origin == :watched {
     old_hand.work(edit @run)
     @old_hand_ticks += 1
   }
 
-  @stretches[@stretches.size - 1].moves.push(Move { latches: @run.latches, order: @run.order })
-  @run.tick()
+  @play(Move { latches: @run.latches, order: @run.order })
+}
+
+fn Attempt.play(edit self, move: Move) {
+  claim identical(@run, after(old @run, move)) and @run.ticks == old @run.ticks + 1
+  claim identical(@origin, old @origin)
+  claim identical(run_at(@stretches, @run.ticks), @run)
+  claim every tick in 0..@run.ticks {
+    identical(run_at(@stretches, tick), run_at(old @stretches, tick))
+  }
+
+  @stretches[@stretches.size - 1].moves.push(move)
+  @run = after(@run, move)
   @film.record(@run.frame())
   if @run.ticks % stretch_ticks == 0 { @stretches.push(Stretch { start: @run, moves: [] }) }
 }
@@ -124,6 +169,13 @@ pub fn Attempt.taken_over(self, tick: Int) -> Attempt {
     and identical(original.value, @original())
   claim result.run.ticks == tick and result.run.order == :stand
 
+  // Every sheep, gate and figure is just as it was then, and only the hand's order differs.
+  spec then = run_at(@stretches, tick)
+  claim identical(result.run, with_controls(then, then.latches, :stand))
+  claim every earlier in 0..=tick {
+    identical(run_at(result.stretches, earlier), run_at(@stretches, earlier))
+  }
+
   index = tick / stretch_ticks
   (start, moves) = (@stretches[index].start, @stretches[index].moves)
   var practice = Attempt {
@@ -136,10 +188,13 @@ pub fn Attempt.taken_over(self, tick: Int) -> Attempt {
 
   for done, move in moves[..tick % stretch_ticks] {
     invariant practice.run.ticks == start.ticks + done
+    invariant identical(practice.run, after_all(start, moves[..done]))
 
-    practice.run.latches = move.latches
-    practice.give(move.order)
-    practice.tick()
+    invariant every earlier in 0..=practice.run.ticks {
+      identical(run_at(practice.stretches, earlier), run_at(@stretches, earlier))
+    }
+
+    practice.play(move)
   }
 
   practice.give(:stand)
