@@ -22,16 +22,18 @@ h1 { font-size: clamp(1.25rem, 4vw, 1.9rem) }
 .records { display: flex; flex-wrap: wrap; grid-column: 1 / -1; gap: inherit }
 .records > :global(section) { flex: 1 1 20rem; min-width: 0 }
 
+/* It's south of the race, clear of the counts. A margin goes by the width, as the picture does. */
 .paused {
   position: absolute;
-  top: 22%;
-  left: 50%;
+  top: 0;
+  left: 46%;
   translate: -50%;
-  padding: 0.4rem 1.6rem;
+  margin-top: 39%;
+  padding: 0.2em 0.8em;
   border-radius: 12px;
   background: #2a251edd;
   color: #fff;
-  font: 700 2rem var(--font-heading);
+  font: 700 clamp(1.1rem, 3vw, 2rem) var(--font-heading);
 }
 
 .practice {
@@ -65,4 +67,5 @@ h1 { font-size: clamp(1.25rem, 4vw, 1.9rem) }
   .stage { display: contents }
   .stage > :global(.yards) { position: sticky; top: 0.5rem; grid-row: 1 / 3 }
   .practice { position: fixed; top: 0.5rem; left: 0.5rem }
+  .paused { position: fixed; top: 70dvh; left: 75dvh; margin: 0 }
 }

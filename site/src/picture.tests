@@ -118,6 +118,22 @@ test "the counts are drawn over the hand, the sheep and the replay's shade" {
   expect tab.count(css(".count ~ :not(.count)")) == 0
 }
 
+test "neither the Paused label nor the Practice one covers a count" {
+  tab = open_yards()
+  (width, height) = each((320, 640), (390, 750), (844, 390), (1280, 800))
+  tab.resize(width, height)
+  for button in ["Start work", "Finish and count", "Take over from here", "Start the clock"] {
+    tab.click(button)
+    wait(1s)
+  }
+
+  tab.press("p")
+  for label in [".paused", ".practice"] {
+    box = tab.bounding_box(css(label))
+    expect not tab.bounding_boxes(css(".count")).any(it => it.overlaps(box))
+  }
+}
+
 test "her circle is the flight zone of the mob that she's working" {
   tab = open_yards()
   tab.click("Hill mob")
