@@ -219,7 +219,7 @@ test "a practice is set beside the run that was started fresh, and leaves the lo
     expect tab.texts(css(".gate strong")) == ["Shut", "Shut", "Shut", "Shut", "To the ewe pen"]
     tab.click("Finish and count")
     expect comparison(tab)[..2] == ["Right pen | 0 of 9 | 5 of 9", "Wrong pen | 0 | 4"]
-    expect tab.texts(css(".takeover")) == ["Took over at 0:00"]
+    expect tab.count(css(".takeover[style*='left: 0%']")) == 1
   }
 
   tab.click("Back to the original run")
@@ -238,7 +238,8 @@ test "the chart marks where she took over, and the stress and time are set besid
 
   // That's tick 40, of the 101 from 0 to 100.
   expect tab.count(css(".takeover[style*='left: 39.6%']")) == 1
-  expect tab.texts(css(".takeover")) == ["Took over at 0:02"]
+  expect tab.texts(css(".takeover")) == ["Took over"]
+    and tab.has_text(css("aside"), "Practice from 0:02.")
   expect comparison(tab)[2..] == ["Peak stress | 0% | 72%", "Time | 0:05 | 0:06"]
 }
 
@@ -273,6 +274,22 @@ test "on an upright phone, each step of a practice comes into sight and fits the
   tab.tap("Take over from here")
   wait(1s)
   expect is_below_the_stage(tab, "Start the clock", 750)
+}
+
+test "on the smallest phones, the original's figures and the takeover's mark aren't cut off" {
+  tab = after_a_chase()
+  take_over_at(tab, 40)
+  walk_route(tab, "uuuu")
+  tab.click("Finish and count")
+  (width, height) = each((320, 640), (844, 390))
+  tab.resize(width, height)
+  for (inner, outer) in [
+    (".comparison th:last-child", ".comparison"),
+    (".takeover span", ".chart"),
+  ] {
+    (part, whole) = (tab.bounding_box(css(inner)), tab.bounding_box(css(outer)))
+    expect whole.x <= part.x and part.x + part.width <= whole.x + whole.width + 0.5
+  }
 }
 
 test "going back shows the original's debrief, from a practice that's at any stage" {

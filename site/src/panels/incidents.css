@@ -9,6 +9,7 @@ li { margin: 0 0 0.35rem; border-radius: 8px; background: #8881 }
 li.chosen { background: #e0a02030 }
 .lesson { display: grid; gap: 0.5rem; padding: 0 0.6rem 0.6rem }
 .lesson p { margin: 0 }
+.lesson button { scroll-margin-bottom: 0.6rem }
 
 li > button { display: grid; grid-template-columns: auto 1fr; gap: 0 0.6rem; width: 100%; padding: 0.4rem 0.6rem; outline-offset: -2px; text-align: start }
 time { grid-row: span 2; align-self: center; padding: 0.15rem 0.4rem; border-radius: 6px; background: var(--alarm); color: #fff; font-weight: 700 }

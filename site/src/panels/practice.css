@@ -1,3 +1,7 @@
 /* The rows are close, to leave room for the moments below them. */
 .comparison :global(:is(th, td)) { height: auto; padding-block: 0.2rem }
 .comparison :global(td:nth-child(2)) { font-weight: 700 }
+
+@media (height < 32rem) {
+  .comparison :global(:is(th, td)) { padding-inline: 0.2rem; font-size: 0.8rem }
+}

@@ -48,7 +48,7 @@ view TakeoverMark(tick: Int) {
   percent = (100 * F64(tick) / F64(replay.film.frames.size)).round_to(2)
 
   <div class="takeover" class.late={percent > 50} style.left="{percent}%">
-    <span>"Took over at {clock_at(tick)}"</span>
+    <span>"Took over"</span>
   </div>
 }
 
