@@ -5,7 +5,7 @@ You're the new hand on a sheep station. Move a flock through the pens and down t
 It's a web page with no server, written in Stet. Stet's pages are experimental, and this one has only been tried in Chromium.
 
     stet run --watch    # serves the page, and needs Node 22.15 or later
-    stet test
+    stet test           # add --scripts to time a 20-minute run, with Python and Chromium
     stet prove
 
 ## How to play
@@ -47,7 +47,7 @@ It lists these moments in time order, and shows the all-clear only when there ar
 
 ## The rules that it keeps
 
-The rules are proved in site/src/rules, and carried through a run and its frames by the claims in sim/run.stet and sim/frame.stet. No proof says what the page draws, so tests read that back.
+The rules are proved in site/src/rules, and carried through a run and its frames by the claims in sim/run.stet and sim/frame.stet. Those for the debrief and for practice are in sim/film.stet and sim/attempt.stet. No proof says what the page draws, so tests read that back.
 
 **Sheep never pass through fences.** An animal is a point for this rule, so wool may overlap a rail in the picture.
 - Proved: a step is taken just when it's clear of every fence and gate, and a clear step has no point in common with any of them. In each tick, an animal stays put or takes one such step. A gate never swings over an animal.
@@ -71,11 +71,25 @@ The rules are proved in site/src/rules, and carried through a run and its frames
 - Proved: a job's standings have just the runs that were entered for it, and never one that went over the limit above one that didn't.
 - Only tested: that a run is entered once, under its own job, and that the logbook shows that order.
 
-How the sheep behave, what frightens them, the boss's advice, the replay and the controls are only tested. That includes finishing every job calmly with all of it sorted. So is the debrief: that it misses no jam or turnback, that the gate, queue, fence or shoulder that it blames is really there, and that a mob held up at a gateway isn't told that it's on a fence. The sheep are a game's model, and weren't measured against real ones.
+**Every rough run, and every sheep that ends in the wrong pen, has a moment in the debrief.**
+- Proved: at every tick of any run or practice, if the score isn't calm its film has an "Over the limit" moment, and each sheep who counts as wrong has a wrong-pen moment that picks her out.
+- Checked on every call: that a fresh run starts at 0:00, calm, and with no stray.
+- Only tested: that there's a moment for each time and no others, their order, their gates and words, which sheep "Over the limit" picks out, "Put right", and that the page lists them all.
+
+**From the instant that she takes over, the same moves give just what happened before.**
+- Proved: a practice starts from the very run that there was at that tick, with every sheep, mood, gate and figure, and differs only in that the hand is standing. That holds for a practice of a practice too. A tick goes by nothing but the run, how the gates are set and where the hand is told to walk.
+- Only tested: that the page takes over at the right tick and waits, that a practice's replay and moments have all that came before and nothing after, and who's named in each.
+- Only tested: that taking over a 20-minute hill run takes under a second. Late in a rough one, it took about 0.15 s on the machine that built it. It wasn't timed on a phone.
+
+**A practice is never entered in the logbook, and changes nothing of the original run.**
+- Proved: taking over always gives a practice, which holds the original unchanged through every move, tick and further practice. The function that writes the logbook is only ever given a run that she started fresh.
+- Only tested: that going back shows that original, and that the comparison has its figures.
+
+How the sheep behave, what frightens them, the boss's advice, the replay and the controls are only tested. That includes finishing every job calmly with all of it sorted. So is the rest of the debrief: that it misses no jam or turnback, that the gate, queue, fence or shoulder that it blames is really there, and that a mob held up at a gateway isn't told that it's on a fence. The sheep are a game's model, and weren't measured against real ones.
 
 ## The code
 
-In site/src, rules/ has the proved rules, sim/ the sheep and the run, state/ the page's vars, scene/ the picture, and panels/ the rest of the page.
+In site/src, rules/ has the proved rules, sim/ the sheep, the run and its film, state/ the page's vars, scene/ the picture, and panels/ the rest of the page.
 
 It uses Stet's look, icons, shortcuts and extra/data_table. These parts might have fitted, and were left:
 - extra/zoomable pans by the drags and arrow keys that walk the hand.
