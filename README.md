@@ -27,11 +27,28 @@ A run ends when every animal is in the right pen, when you finish it, or after 2
 - A stray and an unsorted sheep rank alike, since only the number in the right pen is ranked.
 - A reload drops the run, its replay and any practice. Only the logbook is kept.
 
-Each pen's count is on its sign. The forcing pen and the race have boards that point into them, and nothing is drawn over a count.
+Each pen's count is on its sign. The forcing pen and the race have boards that point into them, and nothing is drawn over a count. While a moment is picked out, neither its shade nor its caption hides a pen's name.
+
+## The record
+
+**A question for the owner: may a rough run hold the record at all?** The ticket asks for her best time, and SPEC.md says that a calm, slow run always outranks a fast one that went over the limit. SPEC.md wins just where the two clash, so a rough run holds the record only until a calm one sorts the whole mob.
+
+A mob's record is the time of the quickest calm run in its logbook that put every animal in the right pen, or if there's none, of the quickest rough one that did. Times are in whole seconds, as they're shown. The briefing has it, as "Your record: 1:04" or "No record yet".
+
+When such a run is entered, its debrief sets it against the record as it stood just before, counting other tabs' runs. That line stays the same after a practice, or a later run in another tab. No other debrief has one.
+
+| The run | The line |
+|-|-|
+| There was no record | Your first record for this mob. |
+| Quicker | New record, 0:16 quicker than your 1:20. |
+| The same time | That equals your record of 1:04. |
+| Slower | 0:14 off your record of 0:50. |
+| Slower but calm, where the record was rough | New record, since a calm run beats your rough 0:50. |
+| Quicker but rough, where the record is calm | None, since it isn't in the running |
 
 ## The debrief
 
-It lists these moments in time order, and shows the all-clear only when there are none. Each has a mark on the stress chart, and a replay that stops on it and picks out the sheep.
+It lists these moments in time order, and says "No mistakes to replay." only when there are none. Each has a mark on the stress chart, and a replay that stops on it and picks out the sheep.
 - **A jam or a turnback.** One that comes back to the same pen or sheep within two seconds is the same moment.
 - **Lamb in the ewe pen, or ewe in the lamb pen,** each time that a sheep enters the other kind's pen. These are never merged, so one who steps out and in again has two. Each names the gate that she came by, and is marked "Put right" if she ends in her own pen.
 - **Over the limit,** each time that the stress goes above 70%, unless it was above in the previous two seconds. It picks out the most frightened sheep, gives the hand's distance from her, and says whether she was jammed, turning back or simply crowded. One who was only balking counts as crowded.
