@@ -31,6 +31,8 @@ html, body { background: var(--ground) }
 .panel > * { margin: 0 }
 h2 { font: 700 1.35rem var(--font-heading) }
 
+.record { font-weight: 700 }
+
 .actions { display: flex; flex-wrap: wrap; gap: 0.5rem; margin-top: auto }
 .actions button { flex: auto }
 

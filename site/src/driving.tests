@@ -8,6 +8,15 @@ pub fn open_yards() -> BrowserTab {
   tab
 }
 
+pub fn entry(job: Str, right: Int, seconds: Int, peak: Int, flock: Int = 9) -> Text {
+  counts = "\"right\":{right},\"wrong\":{flock - right},\"unsorted\":0"
+  "\{\"job\":\"{job}\",\"score\":\{{counts},\"seconds\":{seconds},\"peak_stress\":{peak}}}"
+}
+
+pub fn fill_logbook(tab: BrowserTab, entries: [Text]) {
+  tab.store(:local, "logbook", "\{\"entries\":[{entries.join(",")}]}")
+}
+
 // Where something is drawn, in centimeters.
 pub fn place_of(tab: BrowserTab, selector: Str) -> (F64, F64) {
   transform = tab.attribute(css(selector), "transform") else panic("it has no transform")

@@ -1,16 +1,7 @@
 import test_tabs { BrowserTab, css, wait }
-import ./driving { ease_them_through, figures, hold, open_yards, sort_by_the_warning }
+import ./driving { ease_them_through, entry, figures, fill_logbook, hold, open_yards, sort_by_the_warning }
 
 with test_tabs
-
-fn entry(job: Str, right: Int, seconds: Int, peak: Int) -> Text {
-  counts = "\"right\":{right},\"wrong\":{9 - right},\"unsorted\":0"
-  "\{\"job\":\"{job}\",\"score\":\{{counts},\"seconds\":{seconds},\"peak_stress\":{peak}}}"
-}
-
-fn fill_logbook(tab: BrowserTab, entries: [Text]) {
-  tab.store(:local, "logbook", "\{\"entries\":[{entries.join(",")}]}")
-}
 
 fn rows(tab: BrowserTab) -> List<Text> {
   tab.texts(css(".standings td")).chunks(4).map(cells => cells.join(" | "))

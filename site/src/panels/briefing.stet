@@ -4,7 +4,9 @@ import ../rules/scoring { stress_limit }
 import ../rules/yards { Kind }
 import ../scene/figures { SheepBody }
 import ../sim/jobs { Job }
+import ../state/logbook
 import ../state/session
+import ./words { clock }
 
 table blurb(job: Job) -> Str {
   :house   => "A few quiet pets who take their time. Learn the yards on them."
@@ -24,6 +26,9 @@ pub view Briefing() {
     }
   </div>
   <p class="muted">{blurb(@job)}</p>
+  <p class="record">
+    if logbook.record(@job) is some(seconds) { "Your record: {clock(seconds)}" } else { "No record yet" }
+  </p>
   <ul class="mob">
     <Headcount kind={:ewe} count={@job.ewes}/>
     <Headcount kind={:lamb} count={@job.lambs}/>

@@ -1,6 +1,7 @@
 // The player's finished runs, which are kept in this browser.
 import json { Json }
 import storage
+import ../rules/record { holder }
 import ../rules/scoring { Score, ranked }
 import ../sim/attempt { Attempt }
 import ../sim/jobs { Job }
@@ -30,5 +31,22 @@ fn best_first(entries: [Entry], job: Job) -> List<Score> {
     every higher in 0..lower { result[higher].is_calm() or not result[lower].is_calm() }
   }
 
-  ranked(entries.filter(it => it.job == job).map(it => it.score))
+  ranked(scores_of(entries, job))
+}
+
+// A job's record, in seconds.
+pub fn record(job: Job) -> Int? { record_in(@logbook.value.entries, job) }
+
+fn record_in(entries: [Entry], job: Job) -> Int? {
+  // A record is always the time of one of this job's runs that put every animal in the right pen.
+  claim if result is some(seconds) {
+    entries.any(it => it.job == job and it.score.right == it.score.flock() and it.score.seconds == seconds)
+  }
+  claim (result is none) == not entries.any(it => it.job == job and it.score.right == it.score.flock())
+
+  holder(scores_of(entries, job))?.seconds
+}
+
+fn scores_of(entries: [Entry], job: Job) -> List<Score> {
+  entries.filter(it => it.job == job).map(it => it.score)
 }
