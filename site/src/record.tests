@@ -1,6 +1,6 @@
 // Each mob's record, in the briefing and in the debrief.
 import test_tabs { BrowserTab, css, wait }
-import ./driving { entry, fill_logbook, open_yards }
+import ./driving { entry, figures, fill_logbook, open_yards }
 
 with test_tabs
 
@@ -42,4 +42,133 @@ test "the record isn't shown while she works, pauses or waits to practice" {
     wait(1s)
     expect not tab.has_text(css("main"), "record")
   }
+}
+
+fn sort_in_1_04(tab: BrowserTab) {
+  driving.sort_by_the_warning(tab, 63)
+  expect figures(tab) == ["9 of 9", "0", "1:04"]
+}
+
+test "her first run with every animal in the right pen sets that mob's record, which is kept" {
+  set_time_limit(120s)
+  tab = open_yards()
+  sort_in_1_04(tab)
+  expect record_lines(tab) == ["Your first record for this mob."]
+  tab.click("Back to the yards")
+  expect records(tab) == ["Your record: 1:04", no_record, no_record]
+  tab.reload()
+  expect records(tab) == ["Your record: 1:04", no_record, no_record]
+}
+
+test "a quicker run takes the record, and says so again when she comes back from a practice" {
+  set_time_limit(120s)
+  tab = open_yards()
+  fill_logbook(tab, [entry("house", 9, 95, 5), entry("house", 9, 80, 5), entry("house", 9, 130, 5)])
+  expect record_lines(tab) == ["Your record: 1:20"]
+  sort_in_1_04(tab)
+  told: List<Text> = [
+    "It’s number 1 of 4 in your logbook.",
+    "New record, 0:16 quicker than your 1:20.",
+  ]
+  expect tab.texts(css(".peak ~ p:not(.all-clear)")) == told
+
+  tab.type("Replay position", "1000")
+  tab.click("Take over from here")
+  tab.click("Start the clock")
+  driving.go_on_sorting(tab, 25)
+  expect tab.is_visible("Calm and clean") and tab.has_text(css("aside"), "Practice from 0:50.")
+  expect not tab.has_text(css("main"), "record")
+
+  tab.click("Back to the original run")
+  expect tab.texts(css(".peak ~ p:not(.all-clear)")) == told
+  tab.click("Back to the yards")
+  expect record_lines(tab) == ["Your record: 1:04"]
+}
+
+test "a run may tie with the record, fall short of it, or take it from a quicker rough run" {
+  set_time_limit(5m)
+  (seconds, peak, line, record) = each(
+    (64, 5, "That equals your record of 1:04.", "1:04"),
+    (50, 5, "0:14 off your record of 0:50.", "0:50"),
+    (50, 71, "New record, since a calm run beats your rough 0:50.", "1:04"),
+  )
+  tab = open_yards()
+  fill_logbook(tab, [entry("house", 9, seconds, peak)])
+  sort_in_1_04(tab)
+  expect record_lines(tab) == [line]
+  tab.click("Back to the yards")
+  expect record_lines(tab) == ["Your record: {record}"]
+}
+
+test "a run with strays has no line about a record, and sets none" {
+  set_time_limit(120s)
+  tab = open_yards()
+  fill_logbook(tab, [entry("house", 8, 30, 5), entry("hill", 26, 55, 5, flock: 26)])
+  driving.ease_them_through(tab)
+  tab.click("Finish and count")
+  expect figures(tab)[..2] == ["5 of 9", "4"] and not tab.has_text(css("main"), "record")
+  tab.click("Back to the yards")
+  expect records(tab) == [no_record, no_record, "Your record: 0:55"]
+}
+
+test "the old hand's run has no line about a record, even after one of hers that had" {
+  set_time_limit(120s)
+  tab = open_yards()
+  fill_logbook(tab, [entry("house", 9, 64, 5)])
+  sort_in_1_04(tab)
+  tab.click("Back to the yards")
+  tab.click("Watch the old hand")
+  wait(45s)
+  expect figures(tab) == ["9 of 9", "0", "0:31"] and not tab.has_text(css("main"), "record")
+  tab.click("Back to the yards")
+  expect record_lines(tab) == ["Your record: 1:04"]
+}
+
+test "a run is set against one that another tab finished meanwhile, but not against a later one" {
+  set_time_limit(5m)
+  (first, second) = (open_yards(), open_yards())
+  driving.sort_by_the_warning(first, 60)
+  first.press("p")
+  sort_in_1_04(second)
+  first.press("p")
+  driving.go_on_sorting(first, 5)
+  expect record_lines(second) == ["Your first record for this mob."]
+  expect record_lines(first) == ["That equals your record of 1:04."]
+
+  fill_logbook(first, [
+    entry("house", 9, 64, 0), entry("house", 9, 64, 0), entry("house", 9, 40, 0),
+  ])
+  expect record_lines(first) == ["That equals your record of 1:04."]
+  first.click("Back to the yards")
+  expect record_lines(first) == ["Your record: 0:40"]
+}
+
+test "a rough run takes the record from a slower rough one, but never from a calm one" {
+  set_time_limit(5m)
+  is_calm = each(true, false)
+  tab = open_yards()
+  fill_logbook(tab, [entry("house", 9, 600, if is_calm { 70 } else { 71 })])
+
+  // Partway through, she presses them onto the shut race gate.
+  driving.sort_by_the_warning(tab, 42)
+  tab.press("2")
+  driving.walk_route(tab, "rr........ll")
+  tab.press("2")
+  driving.go_on_sorting(tab, 21)
+  expect tab.is_visible("Too rough") and figures(tab) == ["9 of 9", "0", "1:10"]
+  expect record_lines(tab)
+    == if is_calm { [] } else { ["New record, 8:50 quicker than your 10:00."] }
+  tab.click("Back to the yards")
+  expect record_lines(tab) == [if is_calm { "Your record: 10:00" } else { "Your record: 1:10" }]
+}
+
+test "the debrief and the briefing agree even if the run can't be saved" {
+  set_time_limit(120s)
+  tab = open_yards()
+  tab.set_storage_full(true)
+  sort_in_1_04(tab)
+  expect tab.stored(:local, "logbook") is none
+  expect record_lines(tab) == ["Your first record for this mob."]
+  tab.click("Back to the yards")
+  expect record_lines(tab) == ["Your record: 1:04"]
 }

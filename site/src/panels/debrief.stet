@@ -1,5 +1,6 @@
 // How the run went.
 import icons { Icon }
+import ../rules/record { Showing }
 import ../rules/scoring { Score, stress_limit }
 import ../state/logbook
 import ../state/replay
@@ -12,6 +13,16 @@ fn headline(score: Score) -> Str {
   if not score.is_calm() { return "Too rough" }
   if score.unsorted > 0 { return "Calm, but unfinished" }
   if score.wrong > 0 { "Calm, with strays" } else { "Calm and clean" }
+}
+
+fn record_line(showing: Showing, seconds: Int) -> Text {
+  match showing {
+    :first => "Your first record for this mob."
+    :quicker(was) => "New record, {clock(was - seconds)} quicker than your {clock(was)}."
+    :calmer(was) => "New record, since a calm run beats your rough {clock(was)}."
+    :equal => "That equals your record of {clock(seconds)}."
+    :slower(was) => "{clock(seconds - was)} off your record of {clock(was)}."
+  }
 }
 
 pub view Debrief() {
@@ -50,6 +61,7 @@ pub view Debrief() {
   } else if session.is_watching {
     <p>"That was the old hand’s run. Now see if you can match it."</p>
   }
+  if session.showing is some(showing) { <p class="record">{record_line(showing, @score.seconds)}</p> }
   <Incidents/>
   <div class="actions">
     <BackToOriginal/>

@@ -18,3 +18,19 @@ test "a rough run holds the record only until a calm one sorts them all" {
   expect holder([sorted(25, peak_stress: 100), rough, calm_stray]) == rough
   expect holder([rough, calm]) == calm and holder([calm, rough]) == calm
 }
+
+test "a run is set against the record, and calm counts only where the quicker run was rough" {
+  (calm, rough) = (70, 71)
+  (record_stress, stress, quicker, slower): (Percent, Percent, Showing?, Showing?) = each(
+    (calm, calm, :quicker(60), :slower(60)),
+    (rough, rough, :quicker(60), :slower(60)),
+    (rough, calm, :quicker(60), :calmer(60)),
+    (calm, rough, none, :slower(60)),
+  )
+  earlier = [sorted(60, peak_stress: record_stress)]
+  expect against_record(sorted(59, peak_stress: stress), earlier) == quicker
+  expect against_record(sorted(60, peak_stress: stress), earlier) == :equal
+  expect against_record(sorted(61, peak_stress: stress), earlier) == slower
+  expect against_record(sorted(61, peak_stress: stress), []) == :first
+  expect against_record(Score { ..sorted(59), right: 8, unsorted: 1 }, earlier) is none
+}

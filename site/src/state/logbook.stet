@@ -1,7 +1,7 @@
 // The player's finished runs, which are kept in this browser.
 import json { Json }
 import storage
-import ../rules/record { holder }
+import ../rules/record { Showing, against_record, record_time }
 import ../rules/scoring { Score, ranked }
 import ../sim/attempt { Attempt }
 import ../sim/jobs { Job }
@@ -14,12 +14,29 @@ Logbook is Json
 
 live logbook = storage.slot("logbook", Logbook {})
 
-pub fn enter(attempt: Attempt) {
+// Returns how the run did against the record, as it stood in the newest saved logbook.
+pub fn enter(attempt: Attempt) -> Showing? {
   // Neither a practice nor the old hand's run ever gets here.
   proved require attempt.origin is :fresh
 
   entry = Entry { job: attempt.run.job, score: attempt.run.score() }
-  @logbook.change(it => it.entries.push(entry))
+  @logbook.change(it => it.add(entry))
+}
+
+fn Logbook.add(edit self, entry: Entry) -> Showing? {
+  claim @entries == old @entries + [entry]
+
+  // She's told that she has set a record just when it changes, and then it's this run's time.
+  spec is_told = result is some(showing) and showing.sets_record()
+  claim is_told == (record_in(@entries, entry.job) != record_in(old @entries, entry.job))
+  claim if is_told { record_in(@entries, entry.job) == entry.score.seconds }
+  claim every job: Job {
+    job == entry.job or record_in(@entries, job) == record_in(old @entries, job)
+  }
+
+  showing = against_record(entry.score, scores_of(@entries, entry.job))
+  @entries.push(entry)
+  showing
 }
 
 // A job's runs, best first.
@@ -44,7 +61,7 @@ fn record_in(entries: [Entry], job: Job) -> Int? {
   }
   claim (result is none) == not entries.any(it => it.job == job and it.score.right == it.score.flock())
 
-  holder(scores_of(entries, job))?.seconds
+  record_time(scores_of(entries, job))
 }
 
 fn scores_of(entries: [Entry], job: Job) -> List<Score> {
