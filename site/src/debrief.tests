@@ -154,7 +154,7 @@ test "a turnback shows her ahead of the shoulder, and is gone from the next run"
   tab.click("Start work")
   wait(1s)
   tab.click("Finish and count")
-  expect tab.is_visible("No jams and no turnbacks.") and tab.count(css(".spotlight")) == 0
+  expect tab.is_visible("No mistakes to replay.") and tab.count(css(".spotlight")) == 0
 }
 
 test "a double click on Finish doesn't throw the debrief away" {

@@ -56,7 +56,7 @@ test "trying a moment again starts five seconds before it, and a calm practice l
   expect place_of(tab, ".hand").1 < 230
   tab.click("Finish and count")
   expect is_labeled_practice(tab) and tab.is_visible("Calm, but unfinished")
-  expect moments(tab).is_empty() and tab.is_visible("No jams and no turnbacks.")
+  expect moments(tab).is_empty() and tab.is_visible("No mistakes to replay.")
   expect position(tab) == began - 100 + 30
 }
 

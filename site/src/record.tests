@@ -120,6 +120,7 @@ test "the old hand's run has no line about a record, even after one of hers that
   tab.click("Watch the old hand")
   wait(45s)
   expect figures(tab) == ["9 of 9", "0", "0:31"] and not tab.has_text(css("main"), "record")
+  expect tab.is_visible("No mistakes to replay.")
   tab.click("Back to the yards")
   expect record_lines(tab) == ["Your record: 1:04"]
 }

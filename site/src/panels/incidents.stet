@@ -56,7 +56,7 @@ fn summary(incident: Incident) -> Text {
 
 pub view Incidents() {
   if replay.film.incidents.is_empty() {
-    <p class="all-clear">"No jams and no turnbacks."</p>
+    <p class="all-clear">"No mistakes to replay."</p>
     return
   }
 
