@@ -1,5 +1,7 @@
 import test_tabs { BrowserTab, css, wait }
-import ./driving { ease_them_through, entry, figures, fill_logbook, hold, open_yards, sort_by_the_warning }
+import ./driving {
+  ease_them_through, entry, figures, fill_logbook, hold, open_yards, sort_by_the_warning,
+}
 
 with test_tabs
 

@@ -27,7 +27,11 @@ pub view Briefing() {
   </div>
   <p class="muted">{blurb(@job)}</p>
   <p class="record">
-    if logbook.record(@job) is some(seconds) { "Your record: {clock(seconds)}" } else { "No record yet" }
+    if logbook.record(@job) is some(seconds) {
+      "Your record: {clock(seconds)}"
+    } else {
+      "No record yet"
+    }
   </p>
   <ul class="mob">
     <Headcount kind={:ewe} count={@job.ewes}/>

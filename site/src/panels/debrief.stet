@@ -61,7 +61,9 @@ pub view Debrief() {
   } else if session.is_watching {
     <p>"That was the old hand’s run. Now see if you can match it."</p>
   }
-  if session.showing is some(showing) { <p class="record">{record_line(showing, @score.seconds)}</p> }
+  if session.showing is some(showing) {
+    <p class="record">{record_line(showing, @score.seconds)}</p>
+  }
   <Incidents/>
   <div class="actions">
     <BackToOriginal/>

@@ -34,8 +34,12 @@ pub fn Showing.sets_record(self) -> Bool { self is :first | :quicker(_) | :calme
 // This is none for a run that isn't in the running.
 pub fn against_record(score: Score, earlier: [Score]) -> Showing? {
   spec before = record_time(earlier)
-  claim (result is none) == (score.right < score.flock()
-    or (holder(earlier) is some(best) and best.is_calm() and not score.is_calm() and score.seconds < best.seconds))
+  claim (result is none)
+    == (score.right < score.flock()
+      or (holder(earlier) is some(best)
+        and best.is_calm()
+        and not score.is_calm()
+        and score.seconds < best.seconds))
   claim if result is some(showing) {
     match showing {
       :first => before is none

@@ -57,9 +57,13 @@ pub fn record(job: Job) -> Int? { record_in(@logbook.value.entries, job) }
 fn record_in(entries: [Entry], job: Job) -> Int? {
   // A record is always the time of one of this job's runs that put every animal in the right pen.
   claim if result is some(seconds) {
-    entries.any(it => it.job == job and it.score.right == it.score.flock() and it.score.seconds == seconds)
+    entries.any(
+      it => it.job == job and it.score.right == it.score.flock() and it.score.seconds == seconds
+    )
   }
-  claim (result is none) == not entries.any(it => it.job == job and it.score.right == it.score.flock())
+
+  claim (result is none)
+    == not entries.any(it => it.job == job and it.score.right == it.score.flock())
 
   record_time(scores_of(entries, job))
 }
