@@ -276,6 +276,23 @@ test "on an upright phone, each step of a practice comes into sight and fits the
   expect is_below_the_stage(tab, "Start the clock", 750)
 }
 
+test "on a 375 by 667 phone, a waiting practice has the yards and all of Start the clock in sight" {
+  set_time_limit(120s)
+  tab = test_tabs.open_blank_tab()
+  tab.add_touch_screen()
+  tab.resize(375, 667)
+  tab.visit("/")
+  tab.set_frame_rate(10)
+  driving.chase_one(tab)
+  tab.tap("Finish and count")
+  wait(1s)
+  replay_moment(tab, 1)
+  tab.tap(each("Try it again", "Take over from here"))
+  wait(1s)
+  expect is_below_the_stage(tab, "Start the clock", 667) and tab.bounding_box(css(".yards")).y >= 0
+  expect is_below_the_stage(tab, css(".stress"), 667) and is_below_the_stage(tab, css(".boss"), 667)
+}
+
 test "on the smallest phones, the original's figures and the takeover's mark aren't cut off" {
   tab = after_a_chase()
   take_over_at(tab, 40)

@@ -19,4 +19,9 @@
 @media (width < 44rem), (height < 32rem) {
   h2, .hints { display: none }
   .stress p { font-size: 0.8rem }
+
+  /* No advice is coming yet, so the room that's kept for it goes to "Start the clock". */
+  .boss.waiting { min-height: 0 }
+  .waiting small { display: none }
+  .waiting p { margin: 0; font-size: 1rem }
 }

@@ -27,7 +27,7 @@ pub view Progress() {
     <div><dt>"Wrong pen"</dt><dd class.danger={@score.wrong > 0}>{@score.wrong}</dd></div>
     <div><dt>"Time"</dt><dd>{clock(@score.seconds)}</dd></div>
   </dl>
-  <div class="boss">
+  <div class="boss" class.waiting={@is_waiting}>
     <small>"The boss, from the rail"</small>
     <p role="status">
       if @is_waiting {
