@@ -118,6 +118,33 @@ test "the counts are drawn over the hand, the sheep and the replay's shade" {
   expect tab.count(css(".count ~ :not(.count)")) == 0
 }
 
+test "while a moment is picked out, each pen's name is over the shade and clear of the caption" {
+  set_time_limit(5m)
+  tab = open_yards()
+  title = each("Ewe in the lamb pen", "Turnback in the race")
+  if title == "Turnback in the race" {
+    driving.head_off_the_race(tab)
+  } else {
+    tab.press("space")
+    driving.ease_them_through(tab)
+  }
+
+  tab.click("Finish and count")
+  places = Pen.all.map(pen => place_of(tab, ".sign.{pen.name}"))
+  driving.replay_moment(tab, 1 + (driving.moments(tab).find(title) else panic("it didn't happen")))
+  expect tab.texts(css(".spotlight ~ .lifted .pen-name")) == Pen.all.map(it => Text(it.title))
+  expect Pen.all.map(pen => place_of(tab, ".lifted.{pen.name}")) == places
+  for width in [375, 1280] {
+    tab.resize(width, 800)
+    caption = tab.bounding_box(css(".spotlight text"))
+    expect not tab.bounding_boxes(css(".pen-name, .pen-count")).any(it => it.overlaps(caption))
+  }
+
+  // Once the shade has gone, the names lie under the sheep again.
+  tab.type("Replay position", "0")
+  expect tab.count(css(".lifted")) == 0 and tab.count(css(".sign .pen-name")) == 5
+}
+
 test "neither the Paused label nor the Practice one covers a count" {
   tab = open_yards()
   (width, height) = each((320, 640), (390, 750), (844, 390), (1280, 800))

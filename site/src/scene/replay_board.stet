@@ -12,7 +12,11 @@ pub view ReplayBoard() {
     role="img"
     aria-label="A replay of the yards"
   >
-    <Scene frame={replay.frame} flight_zone={session.job.flight_zone}>
+    <Scene
+      frame={replay.frame}
+      flight_zone={session.job.flight_zone}
+      is_shaded={replay.spotlit is not none}
+    >
       if replay.spotlit is some(incident) { <Spotlight incident={incident}/> }
     </Scene>
   </svg>

@@ -1,16 +1,17 @@
-// One moment in the yards, to go inside an <svg>. Its children go over all but the counts.
+// One moment in the yards, to go inside an <svg>. Its children go over all but the counts, and if
+// they shade it, the pens' names.
 import ../rules/gates { Gate }
 import ../rules/plan { Pen }
 import ../sim/frame { Frame }
 import ../sim/ground { Vec, meters, to_vec }
 import ./figures { Bubble, HandFigure, SheepFigure }
 import ./scenery { Fences, Ground, Trees }
-import ./signs { PenCount, PenSign }
+import ./signs { LiftedName, PenCount, PenSign }
 import ./units { cm }
 
-pub view Scene(frame: Frame, flight_zone: F64, children: view()) {
+pub view Scene(frame: Frame, flight_zone: F64, is_shaded: Bool = false, children: view()) {
   <Ground/>
-  for pen in Pen.all { <PenSign pen={pen}/> }
+  for pen in Pen.all { <PenSign pen={pen} has_name={not is_shaded}/> }
   <Arrow is_to_lambs={frame.tip(:sorting).y < meters(plan.middle)}/>
   <circle class="zone" cx={cm(frame.hand.at.x)} cy={cm(frame.hand.at.y)} r={cm(flight_zone)}/>
   for figure in frame.figures { <SheepFigure figure={figure}/> }
@@ -20,6 +21,9 @@ pub view Scene(frame: Frame, flight_zone: F64, children: view()) {
   <HandFigure hand={frame.hand}/>
   for figure in frame.figures { <Bubble figure={figure}/> }
   children()
+  if is_shaded {
+    for pen in Pen.all { <LiftedName pen={pen}/> }
+  }
   for pen in Pen.all { <PenCount pen={pen} count={frame.count(pen)}/> }
 }
 

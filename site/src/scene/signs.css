@@ -5,7 +5,8 @@ g { --ink: #3d2812; font-family: var(--font-heading); font-weight: 700; pointer-
 .board { fill: #f3e2bd; stroke: #46311e; stroke-width: 6; stroke-linejoin: round }
 text { fill: var(--ink); text-anchor: middle }
 .pen-name { font-size: 46px }
-.board + .pen-name { text-anchor: start }
+.on-board { text-anchor: start }
+.lifted .pen-name { stroke: #fffaf0; stroke-width: 14; stroke-linejoin: round; paint-order: stroke }
 
 /* The halo keeps a count clear of whoever is standing under it. */
 .pen-count { font-size: 92px; font-variant-numeric: lining-nums; stroke: #fffaf0; stroke-width: 16; stroke-linejoin: round; paint-order: stroke }

@@ -18,17 +18,47 @@ table board(pen: Pen) -> (Int, Int)? {
   else     => none
 }
 
-pub view PenSign(pen: Pen) {
+// Whether this box touches a sign, even on a phone, where signs are half as big again.
+pub fn touches_a_sign(left: F64, top: F64, right: F64, bottom: F64) -> Bool {
+  Pen.all.any(pen => {
+    (x, y) = sign_place(pen)
+    (west, east, north, south) = if board(pen) is some((west, east)) {
+      (west, east, 156, -70)
+    } else {
+      (150, 150, 46, 100)
+    }
+
+    left < F64(x + east * 3 / 2)
+      and right > F64(x - west * 3 / 2)
+      and top < F64(y + south * 3 / 2)
+      and bottom > F64(y - north * 3 / 2)
+  })
+}
+
+pub view PenSign(pen: Pen, has_name: Bool) {
   (x, y) = sign_place(pen)
 
   <g class="sign {pen.name}" transform="translate({x} {y})">
     if board(pen) is some((west, east)) {
       <path class="board" d="M0 0l-34-70H{-west}v-86H{east}v86H34Z"/>
-      <text class="pen-name" x={18 - west} y="-97">{pen.title}</text>
-    } else {
-      <text class="pen-name">{pen.title}</text>
     }
+    if has_name { <Name pen={pen}/> }
   </g>
+}
+
+// A name that's lifted off its sign, to go over a shade. A board would hide the sheep under it.
+pub view LiftedName(pen: Pen) {
+  (x, y) = sign_place(pen)
+
+  <g class="lifted {pen.name}" transform="translate({x} {y})"><Name pen={pen}/></g>
+}
+
+view Name(pen: Pen) {
+  if board(pen) is some((west, _)) {
+    <text class="pen-name on-board" x={18 - west} y="-97">{pen.title}</text>
+  } else {
+    <text class="pen-name">{pen.title}</text>
+  }
 }
 
 pub view PenCount(pen: Pen, count: Int) {

@@ -4,6 +4,7 @@ import ../sim/frame { Figure }
 import ../sim/ground { Vec, direction, distance, eastward }
 import ../sim/pens { way_out }
 import ../sim/sheep { shoulder }
+import ./signs { touches_a_sign }
 import ./units { cm, degrees, picture_height, picture_width }
 
 pub view Spotlight(incident: Incident) {
@@ -63,10 +64,26 @@ view Blockage(incident: Incident) {
   }
 }
 
-// It goes on whichever side has more room, and stays inside the picture.
-view Caption(near: Vec, children: view()) {
+// No sign reaches into this band of the picture, between the race's board and the lamb pen's name.
+const clear_from = 720.0
+const clear_to = 1140.0
+
+// It goes on whichever side has more room, and stays inside the picture and off the signs.
+fn caption_place(near: Vec) -> (F64, F64) {
   x = cm(near.x).clamp(420.0, picture_width - 420)
   y = cm(near.y) + (if cm(near.y) < picture_height * 0.6 { 440.0 } else { -400.0 })
+  (
+    x,
+    if touches_a_sign(x - 420, y - 56, x + 420, y + 20) {
+      y.clamp(clear_from, clear_to)
+    } else {
+      y
+    },
+  )
+}
+
+view Caption(near: Vec, children: view()) {
+  (x, y) = caption_place(near)
 
   <text transform="translate({x} {y})">children()</text>
 }
