@@ -64,7 +64,7 @@ It lists these moments in time order, and says "No mistakes to replay." only whe
 
 ## The rules that it keeps
 
-The rules are proved in site/src/rules, and carried through a run and its frames by the claims in sim/run.stet and sim/frame.stet. Those for the debrief and for practice are in sim/film.stet and sim/attempt.stet. No proof says what the page draws, so tests read that back.
+The rules are proved in site/src/rules, and carried through a run and its frames by the claims in sim/run.stet and sim/frame.stet. Those for the debrief and for practice are in sim/film.stet and sim/attempt.stet, and those for the record in rules/record.stet and state/logbook.stet. No proof says what the page draws, so tests read that back.
 
 **Sheep never pass through fences.** An animal is a point for this rule, so wool may overlap a rail in the picture.
 - Proved: a step is taken just when it's clear of every fence and gate, and a clear step has no point in common with any of them. In each tick, an animal stays put or takes one such step. A gate never swings over an animal.
@@ -86,6 +86,7 @@ The rules are proved in site/src/rules, and carried through a run and its frames
 **A calm, slow run always outranks a fast one that exceeded the stress limit.**
 - Proved: after each tick, the stress is the worst fright of any sheep in any pen, to the nearest percent. A run's score has the highest that it has been, so a run in which any sheep reached 71% isn't calm.
 - Proved: a job's standings have just the runs that were entered for it, and never one that went over the limit above one that didn't.
+- Proved: a rough run never holds the record if a calm one has sorted the whole mob.
 - Only tested: that a run is entered once, under its own job, and that the logbook shows that order.
 
 **Every rough run, and every sheep that ends in the wrong pen, has a moment in the debrief.**
@@ -101,6 +102,14 @@ The rules are proved in site/src/rules, and carried through a run and its frames
 **A practice is never entered in the logbook, and changes nothing of the original run.**
 - Proved: taking over always gives a practice, which holds the original unchanged through every move, tick and further practice. The function that writes the logbook is only ever given a run that she started fresh.
 - Only tested: that going back shows that original, and that the comparison has its figures.
+
+**A mob's record is always the time of a run in its logbook that put every animal in the right pen.**
+- Proved: it's the time of such a run of that mob, and there's a record whenever there's such a run. No calm one is quicker than a calm holder, and no rough one than a rough holder.
+- Only tested: that the briefing shows the chosen mob's record, and that it isn't shown at work.
+
+**The debrief says that she has set a record just when the briefing's record changes.**
+- Proved: entering a run reports a record just when that mob's record changes, and it's then that run's time. No other mob's record changes. A run that's in the running is always set against the record from before it, and rightly as quicker, equal or slower.
+- Only tested: the line's words and the gap that it gives, that it's kept through a practice, and that no other debrief has one.
 
 How the sheep behave, what frightens them, the boss's advice, the replay and the controls are only tested. That includes finishing every job calmly with all of it sorted. So is the rest of the debrief: that it misses no jam or turnback, that the gate, queue, fence or shoulder that it blames is really there, and that a mob held up at a gateway isn't told that it's on a fence. The sheep are a game's model, and weren't measured against real ones.
 
