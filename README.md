@@ -64,58 +64,57 @@ It lists these moments in time order, and says "No mistakes to replay." only whe
 
 ## The rules that it keeps
 
-The rules are proved in site/src/rules, and carried through a run and its frames by the claims in sim/run.stet and sim/frame.stet. Those for the debrief and for practice are in sim/film.stet and sim/attempt.stet, and those for the record in rules/record.stet and state/logbook.stet. No proof says what the page draws, so tests read that back.
+Each rule says which part of it is proved, for every possible run, and which is only tested. These are only tested, for all of them:
+- **What the page shows.** The proofs stop at the positions, counts and results that it's given, and tests read back what it draws. The picture's colors and the widths of its lines aren't checked at all.
+- **Timing a run.** No proof says when a run ends, that its time is right, or that the debrief and the logbook get its last score. [REVIEWS.md](REVIEWS.md) has an open bug in when it ends.
+- **Keeping the logbook.** The proofs of the ranking and the record go by whatever runs the logbook holds. None says that a run is saved, once and under its own mob, or that earlier runs are kept.
 
-**Sheep never pass through fences.** An animal is a point for this rule, so wool may overlap a rail in the picture.
-- Proved: a step is taken just when it's clear of every fence and gate, and a clear step has no point in common with any of them. In each tick, an animal stays put or takes one such step. A gate never swings over an animal.
-- Proved: the fences have no gaps. No step leaves the yards, or gets into or out of a pen except by one of its own gateways, and none does while its gates are shut. The forcing pen and the race have no gate between them, so for this they're one pen, as far as the race gate.
-- Proved: a frame has each sheep where the rules put her, and one that's mixed from two frames has her on the line between her two places, to a millionth of a meter.
-- Checked on every call: that a mix is from 0 to 1, and of two frames that have as many sheep.
-- Only tested: that each mob starts inside the holding yard, that the page mixes one tick with the next, and that it draws every fence, gate and sheep where the rules have them.
-- Only tested: that no sheep is drawn through a swinging gate between two ticks, where the two are drawn moving together and the rules move one and then the other.
-- Not checked: the picture's colors and the widths of its lines.
+A run moves in ticks, twenty to a second, and the picture glides from one tick to the next.
+
+**Sheep never pass through fences.** A sheep is a point for this rule, so wool may overlap a rail in the picture.
+- Proved: in each tick, a sheep stays put or takes one straight step that touches no fence or gate. A gate never swings over her.
+- Proved: the fences have no gaps. No sheep leaves the yards, or gets into or out of a pen except by one of its own gateways, and none does while its gates are shut. The forcing pen and the race count as one pen here, as far as the race gate.
+- Proved: a sheep who glides from one place to the next stays on the straight line between them.
+- Only tested: that each mob starts inside the holding yard, and that no sheep seems to glide through a gate while it swings.
 
 **The pen counts always add up to the flock.**
-- Proved: no tick loses an animal, adds one or changes its kind. A tick's frame counts the animals in each pen, and in every frame the five counts add up to its sheep. Between two ticks, they're those of the later one. The final count adds up to the ewes, and to the lambs.
-- Only tested: where the forcing pen ends and the race begins, and that the page shows each count against the right pen.
+- Proved: no animal is ever lost, added or changed in kind. The five counts add up to the flock at every instant, at work and in the replay. The final count adds up to the ewes, and to the lambs.
+- Only tested: that each count is the right one for its pen, and where the forcing pen ends and the race begins.
 
 **Each animal is judged by the pen where it ends up.**
-- Proved: a run's score goes by where its animals stand now. A ewe in the ewe pen or a lamb in the lamb pen is right, one in the other's pen is wrong, and the rest are unsorted. Each is counted once, and those two pens' borders lie on their fences and gateways.
-- Only tested: when a run ends, and that the debrief and the logbook are given its last score.
+- Proved: the score goes by where the animals stand, and counts each once. A ewe in the ewe pen or a lamb in the lamb pen is right, one in the other's pen is wrong, and the rest are unsorted. Those two pens end just at their fences and gateways.
 
 **A calm, slow run always outranks a fast one that exceeded the stress limit.**
-- Proved: after each tick, the stress is the worst fright of any sheep in any pen, to the nearest percent. A run's score has the highest that it has been, so a run in which any sheep reached 71% isn't calm.
-- Proved: a job's standings have just the runs that were entered for it, and never one that went over the limit above one that didn't.
+- Proved: the stress is the worst fright of any sheep in any pen, to the nearest percent, and a run is judged by the highest that it has been. So if any sheep reached 71%, the run is rough.
+- Proved: a mob's ranking has all of its runs in the logbook and no others, and never a rough one above a calm one.
 - Proved: a rough run never holds the record if a calm one has sorted the whole mob.
-- Only tested: that a run is entered once, under its own job, and that the logbook shows that order.
 
 **Every rough run, and every sheep that ends in the wrong pen, has a moment in the debrief.**
-- Proved: at every tick of any run or practice, if the score isn't calm its film has an "Over the limit" moment, and each sheep who counts as wrong has a wrong-pen moment that picks her out.
-- Checked on every call: that a fresh run starts at 0:00, calm, and with no stray.
-- Only tested: that there's a moment for each time and no others, their order, their gates and words, which sheep "Over the limit" picks out, "Put right", and that the page lists them all.
+- Proved: whenever a run or a practice stops, it has an "Over the limit" moment if it's rough, and a wrong-pen moment for each sheep who's then in the wrong pen.
+- Checked each time a run starts: that it's at 0:00, calm, and has no stray.
+- Only tested: that there's a moment for each time it happened and no others, their order, their gates and words, which sheep "Over the limit" picks out, and "Put right".
 
 **From the instant that she takes over, the same moves give just what happened before.**
-- Proved: a practice starts from the very run that there was at that tick, with every sheep, mood, gate and figure, and differs only in that the hand is standing. That holds for a practice of a practice too. A tick goes by nothing but the run, how the gates are set and where the hand is told to walk.
+- Proved: a practice starts with every sheep, mood, gate and figure just as it was at that tick, except that the hand is standing. That holds for a practice of a practice too. What happens next depends only on how she sets the gates and where she walks.
 - Only tested: that the page takes over at the right tick and waits, that a practice's replay and moments have all that came before and nothing after, and who's named in each.
 - Only tested: that taking over a 20-minute hill run takes under a second. Late in a rough one, it took about 0.15 s on the machine that built it. It wasn't timed on a phone.
 
 **A practice is never entered in the logbook, and changes nothing of the original run.**
-- Proved: taking over always gives a practice, which holds the original unchanged through every move, tick and further practice. The function that writes the logbook is only ever given a run that she started fresh.
+- Proved: taking over always starts a practice, and no practice is entered. The original stays unchanged through every move and every further practice.
 - Only tested: that going back shows that original, and that the comparison has its figures.
 
 **A mob's record is always the time of a run in its logbook that put every animal in the right pen.**
-- Proved: it's the time of such a run of that mob, and there's a record whenever there's such a run. No calm one is quicker than a calm holder, and no rough one than a rough holder.
-- Only tested: that the briefing shows the chosen mob's record, and that it isn't shown at work.
+- Proved: it's the time of such a run of that mob, and there's a record whenever there's such a run. It's the quickest calm one, or if none is calm, the quickest rough one.
 
 **The debrief says that she has set a record just when the briefing's record changes.**
-- Proved: entering a run reports a record just when that mob's record changes, and it's then that run's time. No other mob's record changes. A run that's in the running is always set against the record from before it, and rightly as quicker, equal or slower.
-- Only tested: the line's words and the gap that it gives, that it's kept through a practice, and that no other debrief has one.
+- Proved: entering a run reports a record just when that mob's record changes, and the record is then that run's time. No other mob's record changes.
+- Only tested: that the debrief gets the right line from the table above, with the right times, and keeps it through a practice, and that no other debrief has one. Comparing a run with the record is proved, but passing that answer on isn't.
 
 How the sheep behave, what frightens them, the boss's advice, the replay and the controls are only tested. That includes finishing every job calmly with all of it sorted. So is the rest of the debrief: that it misses no jam or turnback, that the gate, queue, fence or shoulder that it blames is really there, and that a mob held up at a gateway isn't told that it's on a fence. The sheep are a game's model, and weren't measured against real ones.
 
 ## The code
 
-In site/src, rules/ has the proved rules, sim/ the sheep, the run and its film, state/ the page's vars, scene/ the picture, and panels/ the rest of the page.
+In site/src, rules/ has the proved rules, sim/ the sheep, the run and its film, state/ the page's vars, scene/ the picture, and panels/ the rest of the page. The claims in sim/run.stet and sim/frame.stet carry the rules through a run. Those for the debrief and for practice are in sim/film.stet and sim/attempt.stet, and those for the record in rules/record.stet and state/logbook.stet.
 
 It uses Stet's look, icons, shortcuts and extra/data_table. These parts might have fitted, and were left:
 - extra/zoomable pans by the drags and arrow keys that walk the hand.
