@@ -51,6 +51,18 @@ pub fn ringed_place(tab: BrowserTab) -> (F64, F64) {
   (x, y)
 }
 
+pub fn take_over_at(tab: BrowserTab, tick: Int) {
+  tab.type("Replay position", "{tick}")
+  tab.click("Take over from here")
+}
+
+// The spot is in centimeters.
+pub fn press_the_ground(tab: BrowserTab, x: F64, y: F64) {
+  tab.point_at(css(".yards"), x, y)
+  tab.pointer_down()
+  tab.pointer_up()
+}
+
 pub fn hold(tab: BrowserTab, key: Str, time: Duration) {
   tab.key_down(key)
   wait(time)

@@ -1,13 +1,8 @@
 // Taking over a finished run, and going back to it.
 import test_tabs { BrowserTab, css, wait }
-import ./driving { figures, hold, moments, open_yards, place_of, replay_moment, walk_route }
+import ./driving { figures, hold, moments, open_yards, place_of, replay_moment, take_over_at, walk_route }
 
 with test_tabs
-
-fn take_over_at(tab: BrowserTab, tick: Int) {
-  tab.type("Replay position", "{tick}")
-  tab.click("Take over from here")
-}
 
 fn position(tab: BrowserTab) -> Int {
   tab.value("Replay position").to_int() else panic("it isn't a number")
