@@ -57,6 +57,8 @@ pub type Attempt {
   claim every i, stretch in @stretches {
     stretch.moves.size == min(stretch_ticks, @run.ticks - i * stretch_ticks)
   }
+  // No run goes on past the first instant at which every animal is in the right pen.
+  claim every tick in 0..@run.ticks { not run_at(@stretches, tick).is_all_right() }
 
 // The whole run as it was just after this tick.
 spec fn run_at(stretches: [Stretch], tick: Int) -> Run {
@@ -114,6 +116,9 @@ pub fn Attempt.toggle(edit self, gate: Gate) {
 pub fn Attempt.tick(edit self) {
   // A practice stays a practice, and the original that it holds isn't touched.
   claim identical(@origin, old @origin)
+
+  // Once every animal is in the right pen, the time, the stress and the moments are final.
+  claim if (old @run).is_all_right() { identical(self, old self) }
 
   // This tick is remembered just as it is, and so are all those before it.
   claim identical(run_at(@stretches, @run.ticks), @run)

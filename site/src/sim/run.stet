@@ -167,11 +167,19 @@ pub fn Run.score(self) -> Score {
   claim result.wrong
     == animals.count(it => (it.kind, pen_at(it.spot)) is (:ewe, :lambs) | (:lamb, :ewes))
   claim result.flock() == animals.size
-  claim result.peak_stress == @stress.peak
+  claim result.peak_stress == @stress.peak and result.seconds == @ticks / ticks_per_second
 
   scoring.score(@yards.animals, @seconds(), @stress.peak)
 }
 
+pub spec fn Run.is_all_right(self) -> Bool {
+  every animal in @yards.animals {
+    (animal.kind, pen_at(animal.spot)) is (:ewe, :ewes) | (:lamb, :lambs)
+  }
+}
+
 pub fn Run.is_over(self) -> Bool {
+  claim result == (@is_all_right() or @ticks >= longest_minutes * 60 * ticks_per_second)
+
   @ticks_sorted >= settling_ticks or @seconds() >= longest_minutes * 60
 }
