@@ -21,7 +21,7 @@ Pick one of three mobs, and start work or watch the old hand do it first.
 
 Sheep move off when your circle touches them, follow each other, and balk at a shut gate. Stand behind a sheep's shoulder and she goes on, and ahead of it she turns back. Press sheep who have nowhere to go and they jam, until you step back. That takes a rail or a gateway in the way of her, or of the crowd in front of her, so no sheep jams in the open. Sheep treat a gate that's set shut as shut, even while one of them holds it ajar. A stray can be brought round again through her pen's return gate.
 
-A run ends when every animal is in the right pen, when you finish it, or after 20 minutes. The stress is that of the most frightened animal, and a run is calm if it never shows more than 70%. The logbook, which is kept in your browser, ranks calm runs first, then by animals in the right pen, and then by time. So a calm run that sorts one sheep beats a rough one that sorts them all. A run that ends with nothing in either pen isn't entered, and nor is the old hand's.
+A run ends at the first instant at which every animal is in the right pen, when you finish it, or after 20 minutes. The stress is that of the most frightened animal, and a run is calm if it never shows more than 70%. The logbook, which is kept in your browser, ranks calm runs first, then by animals in the right pen, and then by time. So a calm run that sorts one sheep beats a rough one that sorts them all. A run that ends with nothing in either pen isn't entered, and nor is the old hand's.
 
 - Stress is judged as it's shown, to the nearest percent, so 70.4% is calm.
 - A stray and an unsorted sheep rank alike, since only the number in the right pen is ranked.
@@ -66,7 +66,7 @@ It lists these moments in time order, and says "No mistakes to replay." only whe
 
 Each rule says which part of it is proved, for every possible run, and which is only tested. These are only tested, for all of them:
 - **What the page shows.** The proofs stop at the positions, counts and results that it's given, and tests read back what it draws. The picture's colors and the widths of its lines aren't checked at all.
-- **Timing a run.** No proof says when a run ends, that its time is right, or that the debrief and the logbook get its last score. [REVIEWS.md](REVIEWS.md) has an open bug in when it ends.
+- **Timing a run.** No proof says that the ticks keep pace with a real clock, or that the debrief and the logbook get a run's last score.
 - **Keeping the logbook.** The proofs of the ranking and the record go by whatever runs the logbook holds. None says that a run is saved, once and under its own mob, or that earlier runs are kept.
 
 A run moves in ticks, twenty to a second, and the picture glides from one tick to the next.
@@ -88,6 +88,10 @@ A run moves in ticks, twenty to a second, and the picture glides from one tick t
 - Proved: the stress is the worst fright of any sheep in any pen, to the nearest percent, and a run is judged by the highest that it has been. So if any sheep reached 71%, the run is rough.
 - Proved: a mob's ranking has all of its runs in the logbook and no others, and never a rough one above a calm one.
 - Proved: a rough run never holds the record if a calm one has sorted the whole mob.
+
+**Nothing that happens after every animal is in the right pen changes a run's result.**
+- Proved: a run is over just when every animal is in the right pen, or at 20 minutes, and its time is its ticks in whole seconds. No run goes past the first such instant, whether it's hers, a practice or the old hand's, and a further tick changes nothing.
+- Only tested: that the page then shows the debrief by itself.
 
 **Every rough run, and every sheep that ends in the wrong pen, has a moment in the debrief.**
 - Proved: whenever a run or a practice stops, it has an "Over the limit" moment if it's rough, and a wrong-pen moment for each sheep who's then in the wrong pen.

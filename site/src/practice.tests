@@ -1,6 +1,8 @@
 // Taking over a finished run, and going back to it.
 import test_tabs { BrowserTab, css, wait }
-import ./driving { figures, hold, moments, open_yards, place_of, replay_moment, take_over_at, walk_route }
+import ./driving {
+  figures, hold, moments, open_yards, place_of, replay_moment, take_over_at, walk_route,
+}
 
 with test_tabs
 

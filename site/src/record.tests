@@ -35,8 +35,8 @@ test "the briefing's record is a calm run's, however quick a rough one was" {
 
 test "the record isn't shown while she works, pauses or waits to practice" {
   tab = open_yards()
-  fill_logbook(tab, [entry("house", 9, 64, 5)])
-  expect tab.has_text(css("main"), "Your record: 1:04")
+  fill_logbook(tab, [entry("house", 9, 63, 5)])
+  expect tab.has_text(css("main"), "Your record: 1:03")
   for button in ["Start work", "Pause", "Finish and count", "Take over from here"] {
     tab.click(button)
     wait(1s)
@@ -44,20 +44,20 @@ test "the record isn't shown while she works, pauses or waits to practice" {
   }
 }
 
-fn sort_in_1_04(tab: BrowserTab) {
+fn sort_in_1_03(tab: BrowserTab) {
   driving.sort_by_the_warning(tab, 63)
-  expect figures(tab) == ["9 of 9", "0", "1:04"]
+  expect figures(tab) == ["9 of 9", "0", "1:03"]
 }
 
 test "her first run with every animal in the right pen sets that mob's record, which is kept" {
   set_time_limit(120s)
   tab = open_yards()
-  sort_in_1_04(tab)
+  sort_in_1_03(tab)
   expect record_lines(tab) == ["Your first record for this mob."]
   tab.click("Back to the yards")
-  expect records(tab) == ["Your record: 1:04", no_record, no_record]
+  expect records(tab) == ["Your record: 1:03", no_record, no_record]
   tab.reload()
-  expect records(tab) == ["Your record: 1:04", no_record, no_record]
+  expect records(tab) == ["Your record: 1:03", no_record, no_record]
 }
 
 test "a quicker run takes the record, and says so again when she comes back from a practice" {
@@ -65,10 +65,10 @@ test "a quicker run takes the record, and says so again when she comes back from
   tab = open_yards()
   fill_logbook(tab, [entry("house", 9, 95, 5), entry("house", 9, 80, 5), entry("house", 9, 130, 5)])
   expect record_lines(tab) == ["Your record: 1:20"]
-  sort_in_1_04(tab)
+  sort_in_1_03(tab)
   told: List<Text> = [
     "It’s number 1 of 4 in your logbook.",
-    "New record, 0:16 quicker than your 1:20.",
+    "New record, 0:17 quicker than your 1:20.",
   ]
   expect tab.texts(css(".peak ~ p:not(.all-clear)")) == told
 
@@ -82,19 +82,19 @@ test "a quicker run takes the record, and says so again when she comes back from
   tab.click("Back to the original run")
   expect tab.texts(css(".peak ~ p:not(.all-clear)")) == told
   tab.click("Back to the yards")
-  expect record_lines(tab) == ["Your record: 1:04"]
+  expect record_lines(tab) == ["Your record: 1:03"]
 }
 
 test "a run may tie with the record, fall short of it, or take it from a quicker rough run" {
   set_time_limit(5m)
   (seconds, peak, line, record) = each(
-    (64, 5, "That equals your record of 1:04.", "1:04"),
-    (50, 5, "0:14 off your record of 0:50.", "0:50"),
-    (50, 71, "New record, since a calm run beats your rough 0:50.", "1:04"),
+    (63, 5, "That equals your record of 1:03.", "1:03"),
+    (50, 5, "0:13 off your record of 0:50.", "0:50"),
+    (50, 71, "New record, since a calm run beats your rough 0:50.", "1:03"),
   )
   tab = open_yards()
   fill_logbook(tab, [entry("house", 9, seconds, peak)])
-  sort_in_1_04(tab)
+  sort_in_1_03(tab)
   expect record_lines(tab) == [line]
   tab.click("Back to the yards")
   expect record_lines(tab) == ["Your record: {record}"]
@@ -114,15 +114,15 @@ test "a run with strays has no line about a record, and sets none" {
 test "the old hand's run has no line about a record, even after one of hers that had" {
   set_time_limit(120s)
   tab = open_yards()
-  fill_logbook(tab, [entry("house", 9, 64, 5)])
-  sort_in_1_04(tab)
+  fill_logbook(tab, [entry("house", 9, 63, 5)])
+  sort_in_1_03(tab)
   tab.click("Back to the yards")
   tab.click("Watch the old hand")
   wait(45s)
-  expect figures(tab) == ["9 of 9", "0", "0:31"] and not tab.has_text(css("main"), "record")
+  expect figures(tab) == ["9 of 9", "0", "0:29"] and not tab.has_text(css("main"), "record")
   expect tab.is_visible("No mistakes to replay.")
   tab.click("Back to the yards")
-  expect record_lines(tab) == ["Your record: 1:04"]
+  expect record_lines(tab) == ["Your record: 1:03"]
 }
 
 test "a run is set against one that another tab finished meanwhile, but not against a later one" {
@@ -130,16 +130,16 @@ test "a run is set against one that another tab finished meanwhile, but not agai
   (first, second) = (open_yards(), open_yards())
   driving.sort_by_the_warning(first, 60)
   first.press("p")
-  sort_in_1_04(second)
+  sort_in_1_03(second)
   first.press("p")
   driving.go_on_sorting(first, 5)
   expect record_lines(second) == ["Your first record for this mob."]
-  expect record_lines(first) == ["That equals your record of 1:04."]
+  expect record_lines(first) == ["That equals your record of 1:03."]
 
   fill_logbook(first, [
-    entry("house", 9, 64, 0), entry("house", 9, 64, 0), entry("house", 9, 40, 0),
+    entry("house", 9, 63, 0), entry("house", 9, 63, 0), entry("house", 9, 40, 0),
   ])
-  expect record_lines(first) == ["That equals your record of 1:04."]
+  expect record_lines(first) == ["That equals your record of 1:03."]
   first.click("Back to the yards")
   expect record_lines(first) == ["Your record: 0:40"]
 }
@@ -156,20 +156,20 @@ test "a rough run takes the record from a slower rough one, but never from a cal
   driving.walk_route(tab, "rr........ll")
   tab.press("2")
   driving.go_on_sorting(tab, 21)
-  expect tab.is_visible("Too rough") and figures(tab) == ["9 of 9", "0", "1:10"]
+  expect tab.is_visible("Too rough") and figures(tab) == ["9 of 9", "0", "1:09"]
   expect record_lines(tab)
-    == if is_calm { [] } else { ["New record, 8:50 quicker than your 10:00."] }
+    == if is_calm { [] } else { ["New record, 8:51 quicker than your 10:00."] }
   tab.click("Back to the yards")
-  expect record_lines(tab) == [if is_calm { "Your record: 10:00" } else { "Your record: 1:10" }]
+  expect record_lines(tab) == [if is_calm { "Your record: 10:00" } else { "Your record: 1:09" }]
 }
 
 test "the debrief and the briefing agree even if the run can't be saved" {
   set_time_limit(120s)
   tab = open_yards()
   tab.set_storage_full(true)
-  sort_in_1_04(tab)
+  sort_in_1_03(tab)
   expect tab.stored(:local, "logbook") is none
   expect record_lines(tab) == ["Your first record for this mob."]
   tab.click("Back to the yards")
-  expect record_lines(tab) == ["Your record: 1:04"]
+  expect record_lines(tab) == ["Your record: 1:03"]
 }

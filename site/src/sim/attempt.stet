@@ -121,11 +121,12 @@ pub fn Attempt.tick(edit self) {
   claim if (old @run).is_all_right() { identical(self, old self) }
 
   // This tick is remembered just as it is, and so are all those before it.
-  claim identical(run_at(@stretches, @run.ticks), @run)
+  claim if not (old @run).is_over() { identical(run_at(@stretches, @run.ticks), @run) }
   claim every tick in 0..@run.ticks {
     identical(run_at(@stretches, tick), run_at(old @stretches, tick))
   }
 
+  if @run.is_over() { return }
   if @origin == :watched {
     old_hand.work(edit @run)
     @old_hand_ticks += 1
@@ -135,6 +136,7 @@ pub fn Attempt.tick(edit self) {
 }
 
 fn Attempt.play(edit self, move: Move) {
+  proved require not @run.is_all_right()
   claim identical(@run, after(old @run, move)) and @run.ticks == old @run.ticks + 1
   claim identical(@origin, old @origin)
   claim identical(run_at(@stretches, @run.ticks), @run)

@@ -75,7 +75,8 @@ test "the old hand's moves are hers up to the earliest tick that was taken over"
 }
 
 test "a practice ends when the original did, by being sorted or after twenty minutes" {
-  (spot, last) = each(((23.0, 4.0), 30), ((5.0, 7.0), 20 * 60 * ticks_per_second))
+  // The first ewe is at the end of the race, and walks on into her pen.
+  (spot, last) = each(((20.0, 7.5), 18), ((5.0, 7.0), 20 * 60 * ticks_per_second))
   var attempt = Attempt(ewes_at([spot]))
   while not attempt.run.is_over() {
     expect attempt.can_take_over(attempt.run.ticks)
@@ -83,8 +84,12 @@ test "a practice ends when the original did, by being sorted or after twenty min
   }
 
   expect attempt.run.ticks == last and not attempt.can_take_over(last)
+  expect attempt.film.frames[last - 1].count(:ewes) == 0
   var practice = attempt.taken_over(last - 1)
   expect not practice.run.is_over()
   practice.tick()
   expect practice.run.is_over()
+
+  practice.tick()
+  expect practice.film == attempt.film and practice.run.score() == attempt.run.score()
 }

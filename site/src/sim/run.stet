@@ -20,9 +20,6 @@ import ./sheep { Intent, Sheep, Surroundings, matches }
 // Every tick is kept for the replay, so a run can't go on for ever.
 pub const longest_minutes = 20
 
-// A run goes on for a moment after the last sheep is sorted, so that she's seen to walk clear.
-const settling_ticks = 30
-
 pub type Run {
   pub readonly job: Job,
   pub readonly yards: Yards,
@@ -32,7 +29,6 @@ pub type Run {
   pub order: Order = :stand,
   pub readonly stress: Gauge = Gauge(),
   pub readonly ticks: Size = 0,
-  ticks_sorted: Size = 0,
 }
   claim matches(@flock, @yards.animals)
 
@@ -106,7 +102,6 @@ pub fn Run.tick(edit self) {
   @move_flock(rails)
   @stress.record(@flock.map(it => it.fright_percent()))
   @ticks += 1
-  @ticks_sorted = if @score().right == @flock.size { @ticks_sorted + 1 } else { 0 }
 }
 
 fn decide(sheep: Sheep, around: Surroundings) -> Intent {
@@ -181,5 +176,5 @@ pub spec fn Run.is_all_right(self) -> Bool {
 pub fn Run.is_over(self) -> Bool {
   claim result == (@is_all_right() or @ticks >= longest_minutes * 60 * ticks_per_second)
 
-  @ticks_sorted >= settling_ticks or @seconds() >= longest_minutes * 60
+  @score().right == @flock.size or @seconds() >= longest_minutes * 60
 }
