@@ -1,0 +1,48 @@
+// She walks with one finger, and presses buttons with another.
+import test_tabs { BrowserTab, css, wait }
+import ./driving { place_of }
+
+with test_tabs
+
+fn open_on_a_phone() -> BrowserTab {
+  tab = test_tabs.open_blank_tab()
+  tab.add_touch_screen()
+  tab.resize(390, 800)
+  tab.visit("/")
+  tab.set_frame_rate(10)
+  tab
+}
+
+fn tap_with_another_finger(tab: BrowserTab, target: Str) {
+  tab.finger_down(target, 20, 15, finger: 2)
+  tab.finger_up(finger: 2)
+}
+
+test "a second finger works the gates and pauses, while the first goes on walking her" {
+  set_time_limit(120s)
+  tab = open_on_a_phone()
+  tab.tap("Start work")
+  wait(1s)
+  tab.finger_down(css(".yards"), 300, 200)
+  for setting in ["To the lamb pen", "To the ewe pen"] {
+    tap_with_another_finger(tab, "Sorting gate")
+    expect tab.texts(css(".sorting strong")) == [setting]
+  }
+
+  tap_with_another_finger(tab, "Race gate")
+  expect tab.texts(css(".gate strong")) == ["Shut", "Open", "Shut", "Shut", "To the ewe pen"]
+  tab.finger_move(css(".yards"), 600, 250)
+  wait(3s)
+  expect place_of(tab, ".hand").0.is_near(600, 10)
+  tap_with_another_finger(tab, "Pause")
+  expect tab.is_visible("Paused")
+
+  tab.finger_up()
+  tab.tap("Carry on")
+  tab.tap("Sorting gate")
+  expect tab.is_visible("To the lamb pen")
+  tab.click("Sorting gate")
+  expect tab.is_visible("To the ewe pen")
+  tab.press(each("space", "enter"))
+  expect tab.is_visible("To the lamb pen")
+}
