@@ -46,3 +46,60 @@ test "a second finger works the gates and pauses, while the first goes on walkin
   tab.press(each("space", "enter"))
   expect tab.is_visible("To the lamb pen")
 }
+
+// Loads the page afresh, and presses these buttons in turn.
+fn get_to(tab: BrowserTab, buttons: [Str]) {
+  tab.reload()
+  for button in buttons {
+    tab.click(button)
+    wait(600ms)
+  }
+}
+
+test "every button that shows while she works does for a second finger what one click does" {
+  set_time_limit(10m)
+  way: List<Str> = each(
+    ["Start work"],
+    ["Watch the old hand"],
+    ["Start work", "Finish and count", "Take over from here", "Start the clock"],
+    ["Start work", "Finish and count", "Take over from here", "Start the clock", "Pause"],
+  )
+  tab = open_on_a_phone()
+  get_to(tab, way)
+  buttons = tab.texts(css("button:enabled")).map(words => css("button", text: words))
+  expect buttons.size >= 2
+  for button in buttons {
+    get_to(tab, way)
+    before = tab.screen()
+    tab.click(button)
+    clicked = tab.screen()
+
+    get_to(tab, way)
+    tab.finger_down(css(".yards"), 180, 200)
+    tap_with_another_finger(tab, button)
+    tab.finger_up()
+    expect tab.screen() == clicked and clicked != before
+  }
+}
+
+test "a tap counts once, whenever another finger comes and goes" {
+  set_time_limit(120s)
+  tab = open_on_a_phone()
+  get_to(tab, ["Start work"])
+
+  // B puts a finger on the button and b lifts it, and G and g do the same on the ground.
+  for order in ["Bb", "GBbg", "GBgb", "BGbg", "BGgb", "GgBb", "BbGg"] {
+    before = tab.texts(css(".sorting strong"))
+    for step in order.chars {
+      match step {
+        'B' => tab.finger_down("Sorting gate", 20, 15, finger: 2)
+        'b' => tab.finger_up(finger: 2)
+        'G' => tab.finger_down(css(".yards"), 180, 200)
+        else => tab.finger_up()
+      }
+    }
+
+    wait(1s)
+    expect (order, tab.texts(css(".sorting strong"))) != (order, before)
+  }
+}
