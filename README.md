@@ -19,6 +19,8 @@ Pick one of three mobs, and start work or watch the old hand do it first.
 | Swing the sorting gate | Its button, its tag, Space, or a right click |
 | Pause | P. Leaving the window pauses too. A walking key that's held as the pause ends takes effect at once |
 
+On a touch screen, one finger can walk while another taps any button that shows at work.
+
 Sheep move off when your circle touches them, follow each other, and balk at a shut gate. Stand behind a sheep's shoulder and she goes on, and ahead of it she turns back. Press sheep who have nowhere to go and they jam, until you step back. That takes a rail or a gateway in the way of her, or of the crowd in front of her, so no sheep jams in the open. Sheep treat a gate that's set shut as shut, even while one of them holds it ajar. A stray can be brought round again through her pen's return gate.
 
 A run ends at the first instant at which every animal is in the right pen, when you finish it, or after 20 minutes. The stress is that of the most frightened animal, and a run is calm if it never shows more than 70%. The logbook, which is kept in your browser, ranks calm runs first, then by animals in the right pen, and then by time. So a calm run that sorts one sheep beats a rough one that sorts them all. A run that ends with nothing in either pen isn't entered, and nor is the old hand's.

@@ -103,3 +103,30 @@ test "a tap counts once, whenever another finger comes and goes" {
     expect (order, tab.texts(css(".sorting strong"))) != (order, before)
   }
 }
+
+test "a second finger that slides off a button, or is interrupted, doesn't press it" {
+  set_time_limit(120s)
+  tab = open_on_a_phone()
+  get_to(tab, ["Start work"])
+  tab.finger_down(css(".yards"), 180, 200)
+  tab.finger_down("Sorting gate", 20, 15, finger: 2)
+  tab.finger_move("Race gate", 20, 15, finger: 2)
+  tab.finger_up(finger: 2)
+  tab.finger_down("Sorting gate", 20, 15, finger: 2)
+  tab.cancel_touch()
+  expect tab.texts(css(".gate strong")) == ["Shut", "Shut", "Shut", "Shut", "To the ewe pen"]
+}
+
+test "a double tap on Finish doesn't throw the debrief away" {
+  tab = open_on_a_phone()
+  tab.resize(1280, 800)
+  get_to(tab, ["Start work"])
+  finish = tab.bounding_box("Finish and count")
+  tab.finger_down("Finish and count", 20, 15)
+  tab.finger_up()
+  again = tab.bounding_box("Back to the yards")
+  expect again.overlaps(finish)
+  tab.finger_down("Back to the yards", finish.x + 20 - again.x, finish.y + 15 - again.y)
+  tab.finger_up()
+  expect tab.is_visible("Calm, but unfinished")
+}

@@ -4,6 +4,7 @@ import ../rules/gates { Gate }
 import ../scene/figures { SheepBody }
 import ../state/keys { gate_key }
 import ../state/session
+import ./work_button { WorkButton }
 
 pub view GateBar() {
   <div class="gate-bar" role="group" aria-label="Gates">
@@ -17,30 +18,30 @@ pub view GateBar() {
 view GateButton(gate: Gate) {
   live is_open = session.run.latches.is_open(gate)
 
-  <button
+  <WorkButton
     class="plain gate"
     aria-label={gate.title}
     aria-pressed={@is_open}
     disabled={not session.takes_orders}
-    on.click={session.toggle(gate)}
+    on.press={session.toggle(gate)}
   >
     <span>{gate.title}<KeyCaps keys={gate_key(gate)}/></span>
     <strong>
       if @is_open { "Open" } else { "Shut" }
     </strong>
-  </button>
+  </WorkButton>
 }
 
 view SortingButton() {
   live kind = session.run.latches.sorting_for()
   live next = session.run.lined_up().first()?.kind
 
-  <button
+  <WorkButton
     class="plain gate sorting for-{@kind.name}"
     aria-label="Sorting gate"
     aria-describedby="sorting-to"
     disabled={not session.takes_orders}
-    on.click={session.toggle(:sorting)}
+    on.press={session.toggle(:sorting)}
   >
     <span>"Sorting gate"<KeyCaps keys={gate_key(:sorting)}/></span>
     <strong id="sorting-to">"To the {@kind.name} pen"</strong>
@@ -50,5 +51,5 @@ view SortingButton() {
         "Next: {next.name}"
       </span>
     }
-  </button>
+  </WorkButton>
 }

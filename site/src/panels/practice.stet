@@ -5,6 +5,7 @@ import extra/data_table
 import ../rules/scoring { Score }
 import ../state/session
 import ./words { clock }
+import ./work_button { WorkButton }
 
 data Measure { name: Text, practice: Text, original: Text }
 Measure is fields.Fields
@@ -41,8 +42,8 @@ pub view Comparison(practice: Score, original: Score) {
 
 pub view BackToOriginal() {
   if session.is_practice {
-    <button on.click={session.back_to_original()}>
+    <WorkButton on.press={session.back_to_original()}>
       <Icon name={icons.undo_2}/>"Back to the original run"
-    </button>
+    </WorkButton>
   }
 }

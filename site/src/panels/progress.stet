@@ -5,6 +5,7 @@ import ../rules/stress { Gauge }
 import ../state/session
 import ./practice { BackToOriginal }
 import ./words { clock }
+import ./work_button { WorkButton }
 
 pub view Progress() {
   live score = session.score
@@ -50,17 +51,19 @@ pub view Progress() {
   }
   <div class="actions">
     if session.phase != :working {
-      <button class="primary" on.click={session.start()}>
+      <WorkButton class="primary" on.press={session.start()}>
         <Icon name={icons.play}/>
         if @is_waiting { "Start the clock" } else { "Carry on" }
-      </button>
+      </WorkButton>
     } else {
-      <button on.click={session.pause()}><Icon name={icons.pause}/>"Pause"</button>
+      <WorkButton on.press={session.pause()}><Icon name={icons.pause}/>"Pause"</WorkButton>
     }
     if session.is_watching {
-      <button on.click={session.prepare(session.job)}>"My turn"</button>
+      <WorkButton on.press={session.prepare(session.job)}>"My turn"</WorkButton>
     } else {
-      <button on.click={session.finish()}><Icon name={icons.flag}/>"Finish and count"</button>
+      <WorkButton on.press={session.finish()}>
+        <Icon name={icons.flag}/>"Finish and count"
+      </WorkButton>
     }
     <BackToOriginal/>
   </div>
