@@ -36,3 +36,57 @@ test "a short window shows the meter while she works, and the yards while a mome
   wait(3s)
   expect_in_sight(tab, size, [".yards", ".subject"])
 }
+
+// The smallest windows, some common ones, those on each side of a change of layout, and squares.
+const widths = [320, 390, 568, 703, 704, 844, 1023, 1024, 1152, 1920]
+
+fn window_sizes(width: Int) -> List<(Int, Int)> {
+  heights = [320, 390, 511, 512, 640, 1024, max(568, width), width - 1]
+  heights.filter(height => max(width, height) >= 568).map(height => (width, height))
+}
+
+// She waits after each, so that the next isn't taken for a double click.
+fn press(tab: BrowserTab, target: Str) {
+  tab.click(target)
+  wait(600ms)
+}
+
+test "in any window, the yards, the meter and the sorting gate show whenever the clock starts" {
+  set_time_limit(10m)
+  tab = open_yards()
+  for size in window_sizes(each(widths)) {
+    tab.resize(size.0, size.1)
+    for button in [
+      "Start work", "Pause", "Carry on", "Finish and count", "Take over from here",
+      "Start the clock", "Finish and count", "Back to the yards",
+    ] {
+      press(tab, button)
+      if button is "Start work" | "Carry on" | "Start the clock" {
+        expect_in_sight(tab, size, [".yards", ".stress", ".sorting"])
+      }
+    }
+  }
+}
+
+test "in any window, picking a moment shows all of the yards, however far she has scrolled" {
+  set_time_limit(10m)
+  tab = open_yards()
+  charge_the_flock(tab)
+  wait(8s)
+  press(tab, "Finish and count")
+  for size in window_sizes(each(widths)) {
+    tab.resize(size.0, size.1)
+
+    // The second moment is picked twice, the last time with the page scrolled to its foot.
+    for number in [1, 2] {
+      tab.press_in(css(".incidents li:nth-child({number}) > button"), "enter")
+      wait(600ms)
+      expect_in_sight(tab, size, [".yards", "#try-again"])
+    }
+
+    tab.scroll_by(css(".standings h2"), 0, 5000)
+    tab.press("enter")
+    wait(600ms)
+    expect_in_sight(tab, size, [".yards"])
+  }
+}
