@@ -31,6 +31,8 @@ A run ends at the first instant at which every animal is in the right pen, when 
 
 Each pen's count is on its sign. The forcing pen and the race have boards that point into them, and nothing is drawn over a count. While a moment is picked out, neither its shade nor its caption hides a pen's name.
 
+The page fits any window of at least 568 by 320, or 320 by 568 upright. Whenever the clock starts, all of the yards, the stress meter and the sorting gate's button show together. Picking a moment leaves all of the yards in sight.
+
 ## The record
 
 **A question for the owner: may a rough run hold the record at all?** The ticket asks for her best time, and SPEC.md says that a calm, slow run always outranks a fast one that went over the limit. SPEC.md wins just where the two clash, so a rough run holds the record only until a calm one sorts the whole mob.

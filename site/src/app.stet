@@ -17,24 +17,25 @@ view Page() {
       <h1>"Working the Sheep Yards"</h1>
       <p class="muted wide-only">"It’s all in where you stand, and when you step back."</p>
     </header>
-    <div class="stage">
-      if session.phase == :finished {
-        <ReplayBoard/>
-        <Timeline/>
-      } else {
-        <Board/>
-        <GateBar/>
-      }
-      if session.is_practice { <p class="practice">"Practice"</p> }
-      if session.phase == :paused { <p class="paused">"Paused"</p> }
+    <div class="work">
+      <div class="stage">
+        <div id="picture">
+          if session.phase == :finished { <ReplayBoard/> } else { <Board/> }
+          if session.is_practice { <p class="practice">"Practice"</p> }
+          if session.phase == :paused { <p class="paused">"Paused"</p> }
+        </div>
+        <div class="controls">
+          if session.phase == :finished { <Timeline/> } else { <GateBar/> }
+        </div>
+      </div>
+      <aside class="panel">
+        match session.phase {
+          :ready if not session.is_practice => <Briefing/>
+          :ready | :working | :paused => <Progress/>
+          :finished => <Debrief key={session.is_practice}/>
+        }
+      </aside>
     </div>
-    <aside class="panel">
-      match session.phase {
-        :ready if not session.is_practice => <Briefing/>
-        :ready | :working | :paused => <Progress/>
-        :finished => <Debrief key={session.is_practice}/>
-      }
-    </aside>
     <div class="records">
       if session.phase == :finished { <Tally animals={session.run.yards.animals}/> }
       <Standings/>

@@ -85,6 +85,10 @@ test "in any window, picking a moment shows all of the yards, however far she ha
     }
 
     tab.scroll_by(css(".standings h2"), 0, 5000)
+    if size.0 > size.1 {
+      expect not tab.bounding_box(css(".yards")).overlaps(tab.bounding_box(css(".records")))
+    }
+
     tab.press("enter")
     wait(600ms)
     expect_in_sight(tab, size, [".yards"])

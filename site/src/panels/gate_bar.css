@@ -37,11 +37,11 @@
 .gate > .wrong-way { background: #ffd23e; color: #30230a }
 .next svg { width: 3.6rem; height: auto }
 
-@media (width < 72rem) {
+@container (width < 47rem) {
   .gate :global(kbd) { display: none }
 }
 
-@media (width < 44rem), (height < 32rem) {
+@container (width < 37rem) {
   .gate-bar { grid-template-columns: repeat(4, 1fr); gap: 0.3rem }
   .gate { padding: 0.35rem 0.4rem }
   .gate > span { font-size: 0.75rem }

@@ -54,6 +54,11 @@ fn summary(incident: Incident) -> Text {
   }
 }
 
+fn pick(incident: Int) {
+  replay.lead_up_to(incident)
+  Window.scroll_into_view("picture")
+}
+
 pub view Incidents() {
   if replay.film.incidents.is_empty() {
     <p class="all-clear">"No mistakes to replay."</p>
@@ -65,7 +70,7 @@ pub view Incidents() {
     for index, incident in replay.film.incidents key index {
       is_chosen = replay.chosen == index
       <li class={mistake_class(incident.mistake)} class.chosen={is_chosen}>
-        <button class="plain" aria-expanded={is_chosen} on.click={replay.lead_up_to(index)}>
+        <button class="plain" aria-expanded={is_chosen} on.click={pick(index)}>
           <time>{clock_at(incident.first_tick)}</time>
           <b>{title(incident)}</b>
           <small class="muted">

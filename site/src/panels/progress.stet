@@ -11,8 +11,9 @@ pub view Progress() {
   live score = session.score
   live is_waiting = session.phase == :ready
 
-  // On a phone she may have scrolled down to start, which would leave the meter behind the yards.
+  // She may have scrolled down to start or to carry on, which would leave the meter out of sight.
   task show_the_meter {
+    run while session.phase != :paused
     restart on @is_waiting
 
     Window.scroll_into_view("top")

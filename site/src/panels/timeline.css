@@ -30,7 +30,7 @@ input::-moz-range-thumb { width: 5px; height: 100%; border: 0; border-radius: 3p
 .takeover span { position: absolute; top: 40%; left: 0.3rem; font-size: 0.7rem; font-weight: 600; line-height: 1; white-space: nowrap }
 .takeover.late span { left: auto; right: 0.4rem }
 
-@media (width < 44rem) {
+@container (width < 37rem) {
   .timeline { flex-wrap: wrap; row-gap: 0.4rem }
   .take-over { flex: 100% }
 }

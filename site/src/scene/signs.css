@@ -12,6 +12,6 @@ text { fill: var(--ink); text-anchor: middle }
 .pen-count { font-size: 92px; font-variant-numeric: lining-nums; stroke: #fffaf0; stroke-width: 16; stroke-linejoin: round; paint-order: stroke }
 :is(.forcing, .race) .pen-count { font-size: 72px }
 
-@media (width < 44rem) {
+@container (width < 36rem) {
   g > * { scale: 1.5 }
 }
