@@ -94,3 +94,21 @@ test "in any window, picking a moment shows all of the yards, however far she ha
     expect_in_sight(tab, size, [".yards"])
   }
 }
+
+fn expect_the_briefing_to_fit(tab: BrowserTab, size: (Int, Int)) {
+  for mob in ["Hill mob", "Weaning day", "House mob"] {
+    tab.press_in(mob, "enter")
+    panel = tab.bounding_box(css("aside"))
+    parts = tab.bounding_boxes(css(".segmented button, .mob li"))
+    expect (size, parts.count(it => is_inside(it, panel))) == (size, 5)
+    expect not tab.overflows_horizontally(css("html, .segmented, .segmented button, .mob li"))
+  }
+}
+
+test "a phone on its side shows all three mobs and both head counts" {
+  set_time_limit(120s)
+  size = each((568, 320), (844, 390), (915, 412))
+  tab = open_yards()
+  tab.resize(size.0, size.1)
+  expect_the_briefing_to_fit(tab, size)
+}
