@@ -112,3 +112,30 @@ test "a phone on its side shows all three mobs and both head counts" {
   tab.resize(size.0, size.1)
   expect_the_briefing_to_fit(tab, size)
 }
+
+// A browser with a mouse may take this much of the width for its scroll bar.
+const scroll_bar = 17
+
+test "in any window, nothing spills out of its panel, and the page never scrolls sideways" {
+  set_time_limit(10m)
+  width = each(widths)
+  sizes = window_sizes(width) + [(width - scroll_bar, max(568, width))]
+  tab = open_yards()
+  driving.fill_logbook(tab, [driving.entry("house", 9, 1200, 100)])
+  for size in sizes {
+    tab.resize(size.0, size.1)
+    expect_the_briefing_to_fit(tab, size)
+  }
+
+  tab.resize(1280, 800)
+  driving.chase_one(tab)
+  for button in ["Pause", "Finish and count", "Take over from here", "Finish and count"] {
+    tab.press_in(button, "enter")
+    wait(600ms)
+    for size in sizes {
+      tab.resize(size.0, size.1)
+      spills = tab.overflows_horizontally(css("html, .panel, .controls, .gate, .timeline"))
+      expect (size, spills) == (size, false)
+    }
+  }
+}
