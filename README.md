@@ -31,7 +31,7 @@ A run ends at the first instant at which every animal is in the right pen, when 
 
 Each pen's count is on its sign. The forcing pen and the race have boards that point into them, and nothing is drawn over a count. While a moment is picked out, neither its shade nor its caption hides a pen's name.
 
-The page fits any window of at least 568 by 320, or 320 by 568 upright. Whenever the clock starts, all of the yards, the stress meter and the sorting gate's button show together. Picking a moment leaves all of the yards in sight.
+The page fits any window of at least 568 by 320, or 320 by 568 upright, and never scrolls sideways there. Whenever the clock starts, all of the yards, the stress meter and the sorting gate's button show together. Picking a moment leaves all of the yards in sight.
 
 ## The record
 

@@ -48,6 +48,6 @@
   .sorting { grid-area: 1 / 1 / 2 / -1; padding: 0.7rem }
 }
 
-@media (height < 32rem) {
+@container (width < 19rem) {
   .gate-bar { grid-template-columns: 1fr 1fr }
 }
