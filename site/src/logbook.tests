@@ -111,3 +111,36 @@ test "a run that's only partly sorted is entered, under its own job" {
   tab.click("House mob")
   expect tab.is_visible(nothing_yet)
 }
+
+const notice = "Some saved runs couldn’t be read."
+
+test "a good run is shown, ranked and kept beside an entry that can't be read" {
+  set_time_limit(120s)
+  tab = open_yards()
+  fill_logbook(tab, [
+    entry("house", 9, 50, 5),
+    each(entry("house", 9, 20, 101), entry("goats", 9, 20, 5)),
+  ])
+  damaged = tab.stored(:local, "logbook")
+  tab.reload()
+  expect tab.is_visible("Your record: 0:50") and tab.is_visible(notice)
+  expect rows(tab) == ["1 | 5% | 9 of 9 | 0:50"]
+
+  sort_by_the_warning(tab, 63)
+  expect tab.is_visible("It’s number 2 of 2 in your logbook.") and not tab.is_visible(notice)
+  expect tab.is_visible("0:13 off your record of 0:50.")
+  tab.reload()
+  expect rows(tab) == ["1 | 5% | 9 of 9 | 0:50", "2 | 0% | 9 of 9 | 1:03"]
+  expect not tab.is_visible(notice) and tab.stored(:local, "logbook.unread") == damaged
+}
+
+test "the logbook says when none of it can be read, but not when it's sound or was never saved" {
+  tab = open_yards()
+  expect not tab.is_visible(notice)
+  tab.store(:local, "logbook", "not json")
+  expect tab.is_visible(notice) and tab.is_visible(nothing_yet)
+  for entries in [[entry("house", 9, 50, 5)], List<Text>()] {
+    fill_logbook(tab, entries)
+    expect not tab.is_visible(notice)
+  }
+}
