@@ -144,3 +144,75 @@ test "the logbook says when none of it can be read, but not when it's sound or w
     expect not tab.is_visible(notice)
   }
 }
+
+// One of the house mob is in a pen after this, so the run is entered.
+fn make_a_short_run(tab: BrowserTab) {
+  tab.press("3")
+  driving.walk_route(tab, "ddddddddrruruuuruu.lru")
+  tab.click("Finish and count")
+}
+
+test "whatever is wrong with an entry, and wherever it is, every other run is kept" {
+  set_time_limit(120s)
+  sound = entry("house", 9, 20, 5)
+  bad: Text = each(
+    entry("house", 10, 20, 5),
+    sound.replace("20", "\"20\""),
+    sound.replace("score", "scone"),
+    sound.replace("}}", "}"),
+    sound.replace("\"job", "job"),
+    sound[..25],
+    "null",
+    "",
+  )
+  good = [entry("house", 9, 70, 5), entry("hill", 26, 55, 5, flock: 26), entry("house", 9, 50, 5)]
+  listed: List<Text> = ["1 | 5% | 9 of 9 | 0:50", "2 | 5% | 9 of 9 | 1:10"]
+  tab = open_yards()
+  for at in reverse 0..=good.size {
+    fill_logbook(tab, good[..at] + [bad] + good[at..])
+    expect rows(tab) == listed and tab.is_visible(notice)
+  }
+
+  damaged = tab.stored(:local, "logbook")
+  make_a_short_run(tab)
+  tab.reload()
+  expect rows(tab).size == 3 and rows(tab)[..2] == listed and not tab.is_visible(notice)
+  expect tab.stored(:local, "logbook.unread") == damaged
+  tab.click("Hill mob")
+  expect rows(tab) == ["1 | 5% | 26 of 26 | 0:55"]
+}
+
+test "the runs that can be read are kept if the damage came unheard, or a save fails first" {
+  set_time_limit(120s)
+  tab = open_yards()
+  damaged = "\{\"entries\":[7,{entry("house", 9, 50, 5)}]}"
+  tab.store(:local, "logbook", damaged, is_heard: false)
+  tab.set_storage_full(true)
+  failed_saves = each(0..=2)
+  for runs in 1..=failed_saves {
+    make_a_short_run(tab)
+    expect rows(tab).size == 1 + runs and tab.is_visible(notice)
+    expect tab.stored(:local, "logbook") == damaged
+    tab.click("Back to the yards")
+  }
+
+  tab.set_storage_full(false)
+  make_a_short_run(tab)
+  expect not tab.is_visible(notice)
+  tab.reload()
+  expect rows(tab).size == 2 + failed_saves and rows(tab)[0] == "1 | 5% | 9 of 9 | 0:50"
+  expect tab.stored(:local, "logbook.unread") == damaged
+}
+
+test "two tabs that both open a damaged logbook keep its runs once, and each other's" {
+  set_time_limit(120s)
+  (first, second) = (open_yards(), open_yards())
+  fill_logbook(first, [entry("house", 9, 50, 5), "7"])
+  second.reload()
+  expect second.is_visible(notice)
+  make_a_short_run(first)
+  expect not second.is_visible(notice)
+  make_a_short_run(second)
+  first.reload()
+  expect rows(first).size == 3 and rows(first)[0] == "1 | 5% | 9 of 9 | 0:50"
+}
