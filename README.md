@@ -28,6 +28,7 @@ A run ends at the first instant at which every animal is in the right pen, when 
 - Stress is judged as it's shown, to the nearest percent, so 70.4% is calm.
 - A stray and an unsorted sheep rank alike, since only the number in the right pen is ranked.
 - A reload drops the run, its replay and any practice. Only the logbook is kept.
+- If the saved logbook is damaged, every run that can still be read is shown, ranked and kept, even where the text round it isn't JSON. The logbook says "Some saved runs couldn't be read." until your next run is saved, and the damaged text is then set aside under `logbook.unread`.
 
 Each pen's count is on its sign. The forcing pen and the race have boards that point into them, and nothing is drawn over a count. While a moment is picked out, neither its shade nor its caption hides a pen's name.
 
@@ -71,7 +72,7 @@ It lists these moments in time order, and says "No mistakes to replay." only whe
 Each rule says which part of it is proved, for every possible run, and which is only tested. These are only tested, for all of them:
 - **What the page shows.** The proofs stop at the positions, counts and results that it's given, and tests read back what it draws. The picture's colors and the widths of its lines aren't checked at all.
 - **Timing a run.** No proof says that the ticks keep pace with a real clock, or that the debrief and the logbook get a run's last score.
-- **Keeping the logbook.** The proofs of the ranking and the record go by whatever runs the logbook holds. None says that a run is saved, once and under its own mob, or that earlier runs are kept.
+- **Keeping the logbook.** The proofs of the ranking and the record go by whatever runs the logbook holds. None says that a run is saved, once and under its own mob.
 
 A run moves in ticks, twenty to a second, and the picture glides from one tick to the next.
 
@@ -110,6 +111,10 @@ A run moves in ticks, twenty to a second, and the picture glides from one tick t
 **A practice is never entered in the logbook, and changes nothing of the original run.**
 - Proved: taking over always starts a practice, and no practice is entered. The original stays unchanged through every move and every further practice.
 - Only tested: that going back shows that original, and that the comparison has its figures.
+
+**Saving a run never loses a saved run that can be read.**
+- Proved: entering a run adds it after the runs that were read, and changes none of them.
+- Only tested: reading and saving them, picking them out of damaged text, and the notice.
 
 **A mob's record is always the time of a run in its logbook that put every animal in the right pen.**
 - Proved: it's the time of such a run of that mob, and there's a record whenever there's such a run. It's the quickest calm one, or if none is calm, the quickest rough one.

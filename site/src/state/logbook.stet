@@ -12,7 +12,44 @@ Entry is Json
 data Logbook { entries: List<Entry> = [] }
 Logbook is Json
 
-live logbook = storage.slot("logbook", Logbook {})
+// This slot reads all of the logbook or none of it, and sets damaged text aside when it next saves.
+live logbook = storage.slot("logbook", Logbook {}, from_text: read_whole)
+pub live is_damaged = @logbook.is_unreadable
+
+// Until then, her runs are whatever can be picked out of that text. Nothing is saved by this slot.
+live saved_text = storage.slot("logbook", Text(""), from_text: as_it_is)
+live rescued: List<Entry> = if @is_damaged { readable_entries(@saved_text.value) } else { [] }
+
+live entries = @logbook.found?.entries else @rescued
+
+fn as_it_is(text: Str) -> Text? { Text(text) }
+
+fn read_whole(text: Str) -> Logbook? {
+  whole = try json.try_decode<Logbook>(text)
+
+  // If it's the name "entries" that's damaged, the JSON reads as an empty logbook.
+  if whole.entries.is_empty() and not readable_entries(text).is_empty() { none } else { whole }
+}
+
+data Unread { entries: List<json.RawJson> }
+Unread is Json
+
+fn readable_entries(text: Str) -> List<Entry> {
+  if json.try_decode<Unread>(text) is some(unread) {
+    return unread.entries.filter_map(it => json.try_decode<Entry>(it.text()))
+  }
+
+  // The list itself is broken, so try whatever is between each pair of braces.
+  var found = List<Entry>(), openings = List<Int>()
+  for at, byte in text.bytes {
+    if byte == '{' { openings.push(at) }
+    if byte == '}' and openings.pop() is some(from) {
+      if json.try_decode<Entry>(text[from..=at]) is some(entry) { found.push(entry) }
+    }
+  }
+
+  found
+}
 
 // Returns how the run did against the record, as it stood in the newest saved logbook.
 pub fn enter(attempt: Attempt) -> Showing? {
@@ -20,7 +57,15 @@ pub fn enter(attempt: Attempt) -> Showing? {
   proved require attempt.origin is :fresh
 
   entry = Entry { job: attempt.run.job, score: attempt.run.score() }
-  @logbook.change(it => it.add(entry))
+
+  // A damaged logbook is changed as if it were empty, so its newest readable runs are put back.
+  @logbook.read_again()
+  @saved_text.read_again()
+  earlier = @rescued
+  @logbook.change(it => {
+    if it.entries.is_empty() { it.entries = earlier }
+    it.add(entry)
+  })
 }
 
 fn Logbook.add(edit self, entry: Entry) -> Showing? {
@@ -40,7 +85,7 @@ fn Logbook.add(edit self, entry: Entry) -> Showing? {
 }
 
 // A job's runs, best first.
-pub fn standings(job: Job) -> List<Score> { best_first(@logbook.value.entries, job) }
+pub fn standings(job: Job) -> List<Score> { best_first(@entries, job) }
 
 fn best_first(entries: [Entry], job: Job) -> List<Score> {
   claim is_permutation(result, entries.filter(it => it.job == job).map(it => it.score))
@@ -52,7 +97,7 @@ fn best_first(entries: [Entry], job: Job) -> List<Score> {
 }
 
 // A job's record, in seconds.
-pub fn record(job: Job) -> Int? { record_in(@logbook.value.entries, job) }
+pub fn record(job: Job) -> Int? { record_in(@entries, job) }
 
 fn record_in(entries: [Entry], job: Job) -> Int? {
   // A record is always the time of one of this job's runs that put every animal in the right pen.
