@@ -27,7 +27,7 @@ A run ends at the first instant at which every animal is in the right pen, when 
 
 - Stress is judged as it's shown, to the nearest percent, so 70.4% is calm.
 - A stray and an unsorted sheep rank alike, since only the number in the right pen is ranked.
-- A reload drops the run, its replay and any practice. Only the logbook is kept.
+- A reload drops the run, its replay and any practice, and gives no warning. Only the logbook is kept.
 - If the saved logbook is damaged, every run that can still be read is shown, ranked and kept, even where the text round it isn't JSON. The logbook says "Some saved runs couldn't be read." until your next run is saved, and the damaged text is then set aside under `logbook.unread`.
 
 Each pen's count is on its sign. The forcing pen and the race have boards that point into them, and nothing is drawn over a count. While a moment is picked out, neither its shade nor its caption hides a pen's name.
@@ -36,11 +36,9 @@ The page fits any window of at least 568 by 320, or 320 by 568 upright, and neve
 
 ## The record
 
-**A question for the owner: may a rough run hold the record at all?** The ticket asks for her best time, and SPEC.md says that a calm, slow run always outranks a fast one that went over the limit. SPEC.md wins just where the two clash, so a rough run holds the record only until a calm one sorts the whole mob.
+Only a calm run can hold the record. A mob's record is the time of the quickest calm run in its logbook that put every animal in the right pen, so a mob whose only complete runs are rough has none. Times are in whole seconds, as they're shown. The briefing has it, as "Your record: 1:04" or "No record yet".
 
-A mob's record is the time of the quickest calm run in its logbook that put every animal in the right pen, or if there's none, of the quickest rough one that did. Times are in whole seconds, as they're shown. The briefing has it, as "Your record: 1:04" or "No record yet".
-
-When such a run is entered, its debrief sets it against the record as it stood just before, counting other tabs' runs. That line stays the same after a practice, or a later run in another tab. No other debrief has one.
+When such a run is entered, its debrief sets it against the record as it stood just before, counting other tabs' runs. That line stays the same after a practice, or a later run in another tab. No other debrief has one, so a rough run's has no line about the record.
 
 | The run | The line |
 |-|-|
@@ -48,14 +46,12 @@ When such a run is entered, its debrief sets it against the record as it stood j
 | Quicker | New record, 0:16 quicker than your 1:20. |
 | The same time | That equals your record of 1:04. |
 | Slower | 0:14 off your record of 0:50. |
-| Slower but calm, where the record was rough | New record, since a calm run beats your rough 0:50. |
-| Quicker but rough, where the record is calm | None, since it isn't in the running |
 
 ## The debrief
 
 It lists these moments in time order, and says "No mistakes to replay." only when there are none. Each has a mark on the stress chart, and a replay that stops on it and picks out the sheep.
-- **A jam or a turnback.** One that comes back to the same pen or sheep within two seconds is the same moment.
-- **Lamb in the ewe pen, or ewe in the lamb pen,** each time that a sheep enters the other kind's pen. These are never merged, so one who steps out and in again has two. Each names the gate that she came by, and is marked "Put right" if she ends in her own pen.
+- **A jam or a turnback.** One that comes back to the same pen or sheep within two seconds is the same moment, but a jam that changes its cause is a new one. A flinch counts as a turnback, even if she gives no ground.
+- **Lamb in the ewe pen, or ewe in the lamb pen,** each time that a sheep enters the other kind's pen. If she goes back in within two seconds of last being in it, that's the same moment, with its first time and gate. Two sheep never share one. Each names the gate that she came by, and is marked "Put right" if she ends in her own pen.
 - **Over the limit,** each time that the stress goes above 70%, unless it was above in the previous two seconds. It picks out the most frightened sheep, gives the hand's distance from her, and says whether she was jammed, turning back or simply crowded. One who was only balking counts as crowded.
 
 ## Practice
