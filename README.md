@@ -88,7 +88,7 @@ A run moves in ticks, twenty to a second, and the picture glides from one tick t
 **A calm, slow run always outranks a fast one that exceeded the stress limit.**
 - Proved: the stress is the worst fright of any sheep in any pen, to the nearest percent, and a run is judged by the highest that it has been. So if any sheep reached 71%, the run is rough.
 - Proved: a mob's ranking has all of its runs in the logbook and no others, and never a rough one above a calm one.
-- Proved: a rough run never holds the record if a calm one has sorted the whole mob.
+- Proved: a rough run never holds the record, and entering one changes no record and reports nothing about it.
 
 **Nothing that happens after every animal is in the right pen changes a run's result.**
 - Proved: a run is over just when every animal is in the right pen, or at 20 minutes, and its time is its ticks in whole seconds. No run goes past the first such instant, whether it's hers, a practice or the old hand's, and a further tick changes nothing.
@@ -112,8 +112,8 @@ A run moves in ticks, twenty to a second, and the picture glides from one tick t
 - Proved: entering a run adds it after the runs that were read, and changes none of them.
 - Only tested: reading and saving them, picking them out of damaged text, and the notice.
 
-**A mob's record is always the time of a run in its logbook that put every animal in the right pen.**
-- Proved: it's the time of such a run of that mob, and there's a record whenever there's such a run. It's the quickest calm one, or if none is calm, the quickest rough one.
+**A mob's record is always the time of its quickest calm run in the logbook that put every animal in the right pen.**
+- Proved: it's the time of a calm, complete run of that mob, and there's a record whenever there's such a run. No such run is quicker.
 
 **The debrief says that she has set a record just when the briefing's record changes.**
 - Proved: entering a run reports a record just when that mob's record changes, and the record is then that run's time. No other mob's record changes.

@@ -85,12 +85,12 @@ test "a quicker run takes the record, and says so again when she comes back from
   expect record_lines(tab) == ["Your record: 1:03"]
 }
 
-test "a run may tie with the record, fall short of it, or take it from a quicker rough run" {
+test "a run may tie with the record, fall short of it, or be the first after a quicker rough run" {
   set_time_limit(5m)
   (seconds, peak, line, record) = each(
     (63, 5, "That equals your record of 1:03.", "1:03"),
     (50, 5, "0:13 off your record of 0:50.", "0:50"),
-    (50, 71, "New record, since a calm run beats your rough 0:50.", "1:03"),
+    (50, 71, "Your first record for this mob.", "1:03"),
   )
   tab = open_yards()
   fill_logbook(tab, [entry("house", 9, seconds, peak)])
@@ -144,23 +144,42 @@ test "a run is set against one that another tab finished meanwhile, but not agai
   expect record_lines(first) == ["Your record: 0:40"]
 }
 
-test "a rough run takes the record from a slower rough one, but never from a calm one" {
-  set_time_limit(5m)
-  is_calm = each(true, false)
-  tab = open_yards()
-  fill_logbook(tab, [entry("house", 9, 600, if is_calm { 70 } else { 71 })])
-
-  // Partway through, she presses them onto the shut race gate.
+// Partway through, she presses them onto the shut race gate.
+fn sort_roughly_in_1_09(tab: BrowserTab) {
   driving.sort_by_the_warning(tab, 42)
   tab.press("2")
   driving.walk_route(tab, "rr........ll")
   tab.press("2")
   driving.go_on_sorting(tab, 21)
   expect tab.is_visible("Too rough") and figures(tab) == ["9 of 9", "0", "1:09"]
-  expect record_lines(tab)
-    == if is_calm { [] } else { ["New record, 8:51 quicker than your 10:00."] }
+}
+
+test "a rough run has no line about the record, whether it's quicker, as quick or slower" {
+  set_time_limit(5m)
+  (seconds, record) = each((600, "10:00"), (69, "1:09"), (50, "0:50"))
+  tab = open_yards()
+  fill_logbook(tab, [entry("house", 9, seconds, 70)])
+  sort_roughly_in_1_09(tab)
+  expect not tab.has_text(css("main"), "record")
   tab.click("Back to the yards")
-  expect record_lines(tab) == [if is_calm { "Your record: 10:00" } else { "Your record: 1:09" }]
+  expect record_lines(tab) == ["Your record: {record}"]
+}
+
+test "a mob whose only complete runs are rough has no record, until a calm one sorts it" {
+  set_time_limit(5m)
+  tab = open_yards()
+  fill_logbook(tab, [entry("house", 9, 40, 100), entry("house", 8, 90, 5)])
+  expect record_lines(tab) == [no_record]
+  sort_roughly_in_1_09(tab)
+  expect tab.has_text(css(".peak"), "72%") and tab.is_visible("It’s number 3 of 3 in your logbook.")
+  expect not tab.has_text(css("main"), "record")
+  tab.click("Back to the yards")
+  expect record_lines(tab) == [no_record]
+
+  sort_in_1_03(tab)
+  expect record_lines(tab) == ["Your first record for this mob."]
+  tab.click("Back to the yards")
+  expect record_lines(tab) == ["Your record: 1:03"]
 }
 
 test "the debrief and the briefing agree even if the run can't be saved" {

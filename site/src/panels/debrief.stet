@@ -19,7 +19,6 @@ fn record_line(showing: Showing, seconds: Int) -> Text {
   match showing {
     :first => "Your first record for this mob."
     :quicker(was) => "New record, {clock(was - seconds)} quicker than your {clock(was)}."
-    :calmer(was) => "New record, since a calm run beats your rough {clock(was)}."
     :equal => "That equals your record of {clock(seconds)}."
     :slower(was) => "{clock(seconds - was)} off your record of {clock(was)}."
   }

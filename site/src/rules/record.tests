@@ -12,25 +12,26 @@ test "the quickest run with every animal in the right pen holds the record" {
     == sorted(80, peak_stress: 70)
 }
 
-test "a rough run holds the record only until a calm one sorts them all" {
+test "a rough run never holds the record" {
   (rough, calm) = (sorted(20, peak_stress: 71), sorted(1200))
   calm_stray = Score { ..sorted(10), right: 8, wrong: 1 }
-  expect holder([sorted(25, peak_stress: 100), rough, calm_stray]) == rough
+  expect holder([sorted(25, peak_stress: 100), rough, calm_stray]) is none
   expect holder([rough, calm]) == calm and holder([calm, rough]) == calm
 }
 
-test "a run is set against the record, and calm counts only where the quicker run was rough" {
+test "a run is set against the record only if it's calm, and never against a rough one" {
   (calm, rough) = (70, 71)
-  (record_stress, stress, quicker, slower): (Percent, Percent, Showing?, Showing?) = each(
-    (calm, calm, :quicker(60), :slower(60)),
-    (rough, rough, :quicker(60), :slower(60)),
-    (rough, calm, :quicker(60), :calmer(60)),
-    (calm, rough, none, :slower(60)),
+  (record_stress, stress, showings): (Percent, Percent, List<Showing?>) = each(
+    (calm, calm, [:quicker(60), :equal, :slower(60)]),
+    (rough, rough, [none, none, none]),
+    (rough, calm, [:first, :first, :first]),
+    (calm, rough, [none, none, none]),
   )
   earlier = [sorted(60, peak_stress: record_stress)]
-  expect against_record(sorted(59, peak_stress: stress), earlier) == quicker
-  expect against_record(sorted(60, peak_stress: stress), earlier) == :equal
-  expect against_record(sorted(61, peak_stress: stress), earlier) == slower
-  expect against_record(sorted(61, peak_stress: stress), []) == :first
+  for index, showing in showings {
+    expect against_record(sorted(59 + index, peak_stress: stress), earlier) == showing
+  }
+
+  expect (against_record(sorted(61, peak_stress: stress), []) == :first) == (stress == calm)
   expect against_record(Score { ..sorted(59), right: 8, unsorted: 1 }, earlier) is none
 }

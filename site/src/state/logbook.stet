@@ -1,8 +1,8 @@
 // The player's finished runs, which are kept in this browser.
 import json { Json }
 import storage
-import ../rules/record { Showing, against_record, record_time }
-import ../rules/scoring { Score, ranked }
+import ../rules/record { Showing, against_record, may_hold_record, record_time }
+import ../rules/scoring { Score, ranked, stress_limit }
 import ../sim/attempt { Attempt }
 import ../sim/jobs { Job }
 
@@ -79,6 +79,11 @@ fn Logbook.add(edit self, entry: Entry) -> Showing? {
     job == entry.job or record_in(@entries, job) == record_in(old @entries, job)
   }
 
+  // Frightening the sheep never changes a record, or earns a word about one.
+  claim if entry.score.peak_stress > stress_limit {
+    result is none and record_in(@entries, entry.job) == record_in(old @entries, entry.job)
+  }
+
   showing = against_record(entry.score, scores_of(@entries, entry.job))
   @entries.push(entry)
   showing
@@ -100,15 +105,16 @@ fn best_first(entries: [Entry], job: Job) -> List<Score> {
 pub fn record(job: Job) -> Int? { record_in(@entries, job) }
 
 fn record_in(entries: [Entry], job: Job) -> Int? {
-  // A record is always the time of one of this job's runs that put every animal in the right pen.
+  // A record is always the time of the job's quickest calm run with every animal in the right pen.
   claim if result is some(seconds) {
-    entries.any(
-      it => it.job == job and it.score.right == it.score.flock() and it.score.seconds == seconds
-    )
+    entries.any(it => it.job == job and may_hold_record(it.score) and it.score.seconds == seconds)
   }
 
-  claim (result is none)
-    == not entries.any(it => it.job == job and it.score.right == it.score.flock())
+  claim every entry in entries {
+    if entry.job == job and may_hold_record(entry.score) {
+      result is some(seconds) and seconds <= entry.score.seconds
+    }
+  }
 
   record_time(scores_of(entries, job))
 }
