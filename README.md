@@ -97,7 +97,7 @@ A run moves in ticks, twenty to a second, and the picture glides from one tick t
 **Every rough run, and every sheep that ends in the wrong pen, has a moment in the debrief.**
 - Proved: whenever a run or a practice stops, it has an "Over the limit" moment if it's rough, and a wrong-pen moment for each sheep who's then in the wrong pen.
 - Checked each time a run starts: that it's at 0:00, calm, and has no stray.
-- Only tested: that there's a moment for each time it happened and no others, their order, their gates and words, which sheep "Over the limit" picks out, and "Put right".
+- Only tested: that there's a moment for each time it happened and no others, that a sheep who dithers gets just one, their order, their gates and words, which sheep "Over the limit" picks out, and "Put right".
 
 **From the instant that she takes over, the same moves give just what happened before.**
 - Proved: a practice starts with every sheep, mood, gate and figure just as it was at that tick, except that the hand is standing. That holds for a practice of a practice too. What happens next depends only on how she sets the gates and where she walks.

@@ -36,6 +36,20 @@ test "each sheep who's sent the wrong way at the sorting gate has a moment of he
   }
 }
 
+test "a lamb who wavers at the sorting gate has just one moment" {
+  set_time_limit(120s)
+  tab = open_yards()
+  tab.click("Weaning day")
+  tab.click("Watch the old hand")
+  wait(55s)
+  driving.take_over_at(tab, 10 * 20)
+  driving.press_the_ground(tab, 2200, 600)
+  wait(20.2s)
+  tab.click("Finish and count")
+  expect tab.texts(css(".readout b")) == ["0:30"]
+  expect tab.texts(css(".incidents .wrong-pen")) == ["0:15 Lamb in the ewe pen By the sorting gate"]
+}
+
 fn drive_through_the_ewe_return(tab: BrowserTab) {
   tab.press("3")
   walk_route(tab, "ddddddddrruruuuruu.lrululrrdrr.rdru.ddlddllllluuuuu.rdu")

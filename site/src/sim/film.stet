@@ -7,7 +7,8 @@ import ./ground { Vec, ticks_per_second }
 import ./sheep { Obstacle }
 
 // Trouble that comes back to the same pen or sheep this soon is part of the same incident, and so
-// is stress that goes back over the limit, whichever sheep's it is.
+// is stress that goes back over the limit, whichever sheep's it is, and a sheep's going back into
+// the wrong pen.
 const lull_ticks = 2 * ticks_per_second
 
 pub type Mistake = turnback | jam(Obstacle) | wrong_pen(by: Gate) | over_limit
@@ -25,12 +26,14 @@ pub data Incident {
 
 pub type Film { pub readonly frames: List<Frame>, pub readonly incidents: List<Incident> }
   claim @frames.size > 0
-  // If the stress goes over the limit, or a sheep ends up in the wrong pen, there's an incident.
+  // If the stress goes over the limit, or a sheep is ever in the wrong pen, there's an incident.
   claim every tick in 1..@frames.size {
     if @frames[tick].stress > stress_limit { has_over_limit(@incidents) }
   }
-  claim every i, sheep in @frames[@frames.size - 1].figures {
-    if sheep.is_stray() and not @frames[0].has_stray() { has_wrong_pen(@incidents, i + 1) }
+  claim every frame in @frames {
+    every i, sheep in frame.figures {
+      if sheep.is_stray() and not @frames[0].has_stray() { has_wrong_pen(@incidents, i + 1) }
+    }
   }
 
 pub spec fn has_over_limit(incidents: [Incident]) -> Bool {
@@ -58,8 +61,8 @@ pub fn Film.record(edit self, take frame: Frame) {
       some(:balk) | none => {}
     }
 
-    before = @frames[tick - 1].figures[index]
-    if sheep.is_stray() and not before.is_stray() {
+    if sheep.is_stray() and not was_lately_astray(@frames, index) {
+      before = @frames[tick - 1].figures[index]
       @incidents.push(begun(:wrong_pen(way_in(before.pen, sheep.pen)), sheep, hand, tick))
     }
   }
@@ -70,6 +73,10 @@ pub fn Film.record(edit self, take frame: Frame) {
   }
 
   @frames.push(frame)
+}
+
+fn was_lately_astray(frames: [Frame], index: Int) -> Bool {
+  frames[max(0, frames.size - lull_ticks)..].any(frame => frame.figures[index].is_stray())
 }
 
 // The film as it was at this tick. It's shot again, so that no incident has any of what came later.

@@ -84,10 +84,30 @@ fn film_of_pens(run: Run, pens: [Pen]) -> Film {
   film
 }
 
-test "a ewe who steps out of the lamb pen and in again has a moment each time, by its own gate" {
-  film = film_of_pens(ewes_at([(5.0, 7.0)]), [:lambs, :lambs, :holding, :lambs, :race, :lambs])
-  expect film.incidents.map(it => (it.first_tick, it.mistake))
-    == [(1, :wrong_pen(:lamb_return)), (4, :wrong_pen(:lamb_return)), (6, :wrong_pen(:sorting))]
+test "a ewe who's back in the lamb pen within two seconds has one moment, with its first gate" {
+  // This is how long after she was last in it that she goes back, by the other gate.
+  gap = each(2, 40, 41)
+  pens = List.filled(60, Pen.lambs) + List.filled(gap - 1, Pen.race) + [Pen.lambs]
+  film = film_of_pens(ewes_at([(5.0, 7.0)]), pens)
+  moments = film.incidents.map(it => (it.first_tick, it.mistake))
+  expect moments[0] == (1, :wrong_pen(:lamb_return))
+  expect if gap <= 40 { moments.size == 1 } else { moments[1..] == [(101, :wrong_pen(:sorting))] }
+}
+
+test "two ewes who go into the lamb pen together or in turn never share a moment" {
+  run = ewes_at([(5.0, 7.0), (5.0, 9.0)])
+  var film = Film(run.frame())
+  second_tick = each(1, 2)
+  for tick in 1..=2 {
+    flock = run.flock.map(it => {
+      is_in = tick == if it.tag == 1 { 1 } else { second_tick }
+      Sheep { ..it, pen: if is_in { :lambs } else { :race } }
+    })
+
+    film.record(Frame(run.yards, flock, run.hand, 0))
+  }
+
+  expect film.incidents.map(it => (it.first_tick, it.sheep.tag)) == [(1, 1), (second_tick, 2)]
 }
 
 test "a stray is put right only if she ends in her own pen" {

@@ -248,9 +248,14 @@ test "the debrief leaves out no jam or turnback, of any sheep in any pen" {
 
 // Each wrong pen and each time over the limit, as its tick and its sheep, from the ticket's words.
 fn costly_moments(frames: [Frame]) -> List<(Int, Mistake, Int)> {
-  var moments = List<(Int, Mistake, Int)>()
+  var moments = List<(Int, Mistake, Int)>(), last_in_wrong_pen = Map<Int, Int>()
   for tick in 1..frames.size {
     for i, sheep in frames[tick].figures {
+      if (sheep.kind, sheep.pen) is not ((:lamb, :ewes) | (:ewe, :lambs)) { continue }
+      is_same_moment = last_in_wrong_pen.get(sheep.tag) is some(last) and tick - last <= 40
+      last_in_wrong_pen[sheep.tag] = tick
+      if is_same_moment { continue }
+
       (from, to) = (frames[tick - 1].figures[i].pen, sheep.pen)
       gate = match (sheep.kind, from, to) {
         (:lamb, :race, :ewes) | (:ewe, :race, :lambs) => Gate.sorting
