@@ -119,11 +119,11 @@ A run moves in ticks, twenty to a second, and the picture glides from one tick t
 - Proved: entering a run reports a record just when that mob's record changes, and the record is then that run's time. No other mob's record changes.
 - Only tested: that the debrief gets the right line from the table above, with the right times, and keeps it through a practice, and that no other debrief has one. Comparing a run with the record is proved, but passing that answer on isn't.
 
-How the sheep behave, what frightens them, the boss's advice, the replay and the controls are only tested. That includes finishing every job calmly with all of it sorted. So is the rest of the debrief: that it misses no jam or turnback, that the gate, queue, fence or shoulder that it blames is really there, and that a mob held up at a gateway isn't told that it's on a fence. The sheep are a game's model, and weren't measured against real ones.
+How the sheep behave, what frightens them, the boss's advice, the replay and the controls are only tested. That includes finishing every job calmly with all of it sorted. So is the rest of the debrief: that it misses no jam or turnback, that the gate, queue, fence or shoulder that it blames is really there, and that a mob held up at a gateway isn't told that it's on a fence. Two fingers are tested with emulated touch, and the layout at some 75 window sizes, but neither on a real phone. The sheep are a game's model, and weren't measured against real ones.
 
 ## The code
 
-In site/src, rules/ has the proved rules, sim/ the sheep, the run and its film, state/ the page's vars, scene/ the picture, and panels/ the rest of the page. The claims in sim/run.stet and sim/frame.stet carry the rules through a run. Those for the debrief and for practice are in sim/film.stet and sim/attempt.stet, and those for the record in rules/record.stet and state/logbook.stet.
+In site/src, rules/ has the proved rules, sim/ the sheep, the run and its film, state/ the page's vars, scene/ the picture, and panels/ the rest of the page. The claims in sim/run.stet and sim/frame.stet carry the rules through a run. Those for the debrief, for practice and for a run's end are in sim/film.stet and sim/attempt.stet, and those for the record in rules/record.stet and state/logbook.stet.
 
 It uses Stet's look, icons, shortcuts and extra/data_table. These parts might have fitted, and were left:
 - extra/zoomable pans by the drags and arrow keys that walk the hand.

@@ -1,5 +1,7 @@
 # Reviews
 
+The bugs in the two reviews of 2027-01-08 have been mended, and README.md gives the owner's answers to their questions as rules.
+
 ## 2027-01-08, at 3c67177
 
 I found one bug.
