@@ -62,7 +62,7 @@ h1 { font-size: clamp(1.25rem, 4vw, 1.9rem) }
   .work { grid-template-columns: minmax(0, calc((100dvh - 12rem) * 1.8)) minmax(max(15rem, 32vw), 1fr) }
 }
 
-/* In an upright one, the panel goes under the yards, which take about two fifths of the height at most. */
+/* In an upright one, the panel goes under the yards, which get up to 42% of the height. */
 @media (width < 64rem) and (orientation: portrait) {
   main { max-width: 75dvh }
   .work { display: contents }
