@@ -45,7 +45,9 @@ pub view Standings() {
     <p class="muted">
       "Calm runs come first, then the most in the right pen, and only then the quickest."
     </p>
-    if logbook.is_damaged { <p class="alert warning">"Some saved runs couldn’t be read."</p> }
+    if logbook.is_damaged {
+      <p class="alert warning">"Some saved runs couldn’t be read."</p>
+    }
     <data_table.Table
       table={@table}
       label="Best runs"

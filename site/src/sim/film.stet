@@ -55,6 +55,14 @@ pub fn Film.record(edit self, take frame: Frame) {
 
   (tick, hand) = (@frames.size, frame.hand.at)
   for index, sheep in frame.figures {
+    invariant every tag: Int {
+      if has_wrong_pen(old @incidents, tag) { has_wrong_pen(@incidents, tag) }
+    }
+
+    invariant every i, done in frame.figures[..index] {
+      if done.is_stray() and not @frames[0].has_stray() { has_wrong_pen(@incidents, i + 1) }
+    }
+
     match sheep.trouble {
       some(:turnback) => note(edit @incidents, :turnback, sheep, hand, tick)
       some(:jam(obstacle)) => note(edit @incidents, :jam(obstacle), sheep, hand, tick)
