@@ -145,7 +145,7 @@ test "the old hand sorts the flock, and takes no orders" {
   tab.click("Watch the old hand")
   tab.press("3")
   expect tab.attribute("Ewe return", "aria-pressed") == "false"
-  wait(45s)
+  driving.wait_for_the_old_hand(tab)
   expect pen_counts(tab) == ["0", "0", "0", "5", "4"]
 }
 

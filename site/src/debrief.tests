@@ -8,15 +8,18 @@ with test_tabs
 
 test "a clean run ends by itself, and its replay goes from the first pen to the last" {
   tab = open_yards()
-  tab.click("Watch the old hand")
-  wait(45s)
+  driving.watch_the_old_hand(tab)
   expect tab.is_visible("Calm and clean") and figures(tab)[..2] == ["9 of 9", "0"]
   expect tab.texts(css(".tally td")).join(",")
     == "Holding yard,0,0,Forcing pen,0,0,Race,0,0,Ewe pen,5,0,Lamb pen,0,4"
 
   tab.click("Play the replay")
   expect pen_counts(tab) == ["9", "0", "0", "0", "0"]
-  wait(45s)
+
+  // It plays at the pace of the run, which took 0:29.
+  wait(29s)
+  expect tab.is_visible("Pause the replay")
+  wait(1.5s)
   expect pen_counts(tab) == ["0", "0", "0", "5", "4"] and tab.is_visible("Play the replay")
 }
 
@@ -191,8 +194,7 @@ test "nothing that the old hand did is put down to the player who watched it" {
   var told = List<Text>()
   for job in Job.all {
     tab.click(job.title)
-    tab.click("Watch the old hand")
-    wait(55s)
+    driving.watch_the_old_hand(tab)
     for number in 1..=tab.count(css(".incidents li")) {
       tab.click(css(".incidents li:nth-child({number}) button"))
       told.append(tab.texts(css(".incidents p")))

@@ -39,6 +39,24 @@ pub fn pen_counts(tab: BrowserTab) -> List<Text> { tab.texts(css(".pen-count")) 
 // The title of each moment in the debrief.
 pub fn moments(tab: BrowserTab) -> List<Text> { tab.texts(css(".incidents b")) }
 
+fn is_at_the_debrief(tab: BrowserTab) -> Bool { tab.count(css(".timeline")) == 1 }
+
+// The old hand sorts any mob in under a minute.
+pub fn wait_for_the_old_hand(tab: BrowserTab) {
+  for _ in 0..60 {
+    wait(1s)
+    if is_at_the_debrief(tab) { return }
+  }
+
+  panic("the old hand has stalled")
+}
+
+// Watches her whole run, as far as its debrief.
+pub fn watch_the_old_hand(tab: BrowserTab) {
+  tab.click("Watch the old hand")
+  wait_for_the_old_hand(tab)
+}
+
 // Replays the moment that has this number, until the replay stops on it.
 pub fn replay_moment(tab: BrowserTab, number: Int) {
   tab.click(css(".incidents li:nth-child({number}) > button"))
@@ -134,17 +152,24 @@ pub fn ease_them_through(tab: BrowserTab) {
   }
 }
 
-// She edges a mob through for this long, and swings the sorting gate whenever its button warns her.
-pub fn sort_by_the_warning(tab: BrowserTab, seconds: Int) {
+// She edges a mob through, and swings the sorting gate whenever its button warns her. Unless she
+// stops after some seconds, she goes on until the run ends, which for the house mob is at 1:03.
+pub fn sort_by_the_warning(tab: BrowserTab, seconds: Int? = none) {
   tab.press("1")
   tab.press("2")
   hold(tab, "down", 2.5s)
-  go_on_sorting(tab, seconds)
+  go_on_sorting(tab, seconds: seconds)
 }
 
-pub fn go_on_sorting(tab: BrowserTab, seconds: Int) {
-  for fifth in 0..5 * seconds {
+// A sort that takes this long has stalled.
+const longest_sort_seconds = 90
+
+pub fn go_on_sorting(tab: BrowserTab, seconds: Int? = none) {
+  for fifth in 0..5 * (seconds else longest_sort_seconds) {
+    if fifth % 5 == 0 and is_at_the_debrief(tab) { break }
     if tab.count(css(".wrong-way")) > 0 { tab.press("space") }
     if fifth % 15 == 0 { hold(tab, "right", 200ms) } else { wait(200ms) }
   }
+
+  expect is_at_the_debrief(tab) == (seconds is none)
 }

@@ -4,31 +4,31 @@ import ./driving { figures, moments, open_yards, sort_by_the_warning }
 
 with test_tabs
 
-test "the same moves give the same time, even if she hurries to finish and count" {
+test "her run ends by itself at the last sheep, so the same moves give the same time" {
   set_time_limit(5m)
   tab = open_yards()
-  sort_by_the_warning(tab, 63)
+  sort_by_the_warning(tab)
   expect figures(tab) == ["9 of 9", "0", "1:03"] and tab.value("Replay position") == "1267"
   expect tab.is_visible("Your first record for this mob.")
 
   tab.click("Back to the yards")
-  sort_by_the_warning(tab, 61)
+  sort_by_the_warning(tab)
   expect figures(tab) == ["9 of 9", "0", "1:03"] and not tab.is_visible("Finish and count")
   expect tab.is_visible("That equals your record of 1:03.")
 }
 
 test "the old hand's clock stops at her last sheep" {
   tab = open_yards()
-  tab.click("Watch the old hand")
-  wait(35s)
+  driving.watch_the_old_hand(tab)
+  expect figures(tab) == ["9 of 9", "0", "0:29"]
+  wait(5s)
   expect figures(tab) == ["9 of 9", "0", "0:29"]
 }
 
 test "a practice that's calm until the last sheep is in stays calm, wherever she's standing" {
   set_time_limit(120s)
   tab = open_yards()
-  tab.click("Watch the old hand")
-  wait(35s)
+  driving.watch_the_old_hand(tab)
   driving.take_over_at(tab, 24 * 20)
   driving.press_the_ground(tab, 2500, 300)
   for _ in 0..100 {

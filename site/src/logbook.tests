@@ -40,8 +40,7 @@ test "a run that's outside the best five is still shown" {
 
 test "the old hand's run isn't entered, and nor is one that sorted nothing" {
   tab = open_yards()
-  tab.click("Watch the old hand")
-  wait(45s)
+  driving.watch_the_old_hand(tab)
   tab.click("Back to the yards")
   tab.click("Start work")
   tab.click("Finish and count")
@@ -90,11 +89,11 @@ test "a logbook that can't be read is set aside, and a new one is begun" {
 test "a run of hers that ends by itself is entered, below an earlier one that it ties with" {
   set_time_limit(5m)
   tab = open_yards()
-  sort_by_the_warning(tab, 84)
+  sort_by_the_warning(tab)
   expect tab.is_visible("Calm and clean") and tab.is_visible("It’s number 1 of 1 in your logbook.")
   tab.reload()
   [first] = rows(tab) else panic("there should be just one")
-  sort_by_the_warning(tab, 84)
+  sort_by_the_warning(tab)
   expect rows(tab) == [first, "2 This run" + (first.strip_prefix("1") else "")]
 }
 
@@ -102,7 +101,7 @@ test "a run that's only partly sorted is entered, under its own job" {
   set_time_limit(120s)
   tab = open_yards()
   tab.click("Weaning day")
-  sort_by_the_warning(tab, 45)
+  sort_by_the_warning(tab, seconds: 45)
   at_work = figures(tab)
   tab.click("Finish and count")
   expect tab.is_visible("Calm, but unfinished") and figures(tab) == at_work
@@ -126,7 +125,7 @@ test "a good run is shown, ranked and kept beside an entry that can't be read" {
   expect tab.is_visible("Your record: 0:50") and tab.is_visible(notice)
   expect rows(tab) == ["1 | 5% | 9 of 9 | 0:50"]
 
-  sort_by_the_warning(tab, 63)
+  sort_by_the_warning(tab)
   expect tab.is_visible("It’s number 2 of 2 in your logbook.") and not tab.is_visible(notice)
   expect tab.is_visible("0:13 off your record of 0:50.")
   tab.reload()

@@ -40,8 +40,7 @@ test "a lamb who wavers at the sorting gate has just one moment" {
   set_time_limit(120s)
   tab = open_yards()
   tab.click("Weaning day")
-  tab.click("Watch the old hand")
-  wait(55s)
+  driving.watch_the_old_hand(tab)
   driving.take_over_at(tab, 10 * 20)
   driving.press_the_ground(tab, 2200, 600)
   wait(20.2s)

@@ -197,8 +197,7 @@ test "the replay has each sheep, gate and count just as the rules had them at th
   set_time_limit(120s)
   history = old_hands_run()
   tab = open_yards()
-  tab.click("Watch the old hand")
-  wait(45s)
+  driving.watch_the_old_hand(tab)
   expect tab.value("Replay position") == "{history.size - 1}"
   for tick in 0..history.size by 13 {
     tab.type("Replay position", "{tick}")

@@ -147,8 +147,7 @@ test "a jam that was under way is only as long and as big as it was when she too
 
 test "she can't take over the last instant of a run that ended by itself" {
   tab = open_yards()
-  tab.click("Watch the old hand")
-  wait(45s)
+  driving.watch_the_old_hand(tab)
   expect tab.is_disabled("Take over from here")
   take_over_at(tab, position(tab) - 1)
   tab.click("Start the clock")
@@ -165,8 +164,7 @@ test "in a practice of the old hand's run, each moment names whoever had the con
   set_time_limit(5m)
   tab = open_yards()
   tab.click("Hill mob")
-  tab.click("Watch the old hand")
-  wait(55s)
+  driving.watch_the_old_hand(tab)
   expect moments(tab) == ["Turnback in the holding yard"]
   replay_moment(tab, 1)
   take_over_at(tab, position(tab) + 20)
@@ -199,7 +197,7 @@ test "a practice is set beside the run that was started fresh, and leaves the lo
   replay_moment(tab, 1)
   tab.click("Try it again")
   tab.click("Start the clock")
-  driving.go_on_sorting(tab, 45)
+  driving.go_on_sorting(tab)
   expect tab.is_visible("Calm and clean") and moments(tab).is_empty()
   expect tab.is_visible("Practice from 0:46. It isn’t entered in your logbook.")
   expect comparison(tab) == [

@@ -45,7 +45,7 @@ test "the record isn't shown while she works, pauses or waits to practice" {
 }
 
 fn sort_in_1_03(tab: BrowserTab) {
-  driving.sort_by_the_warning(tab, 63)
+  driving.sort_by_the_warning(tab)
   expect figures(tab) == ["9 of 9", "0", "1:03"]
 }
 
@@ -75,7 +75,7 @@ test "a quicker run takes the record, and says so again when she comes back from
   tab.type("Replay position", "1000")
   tab.click("Take over from here")
   tab.click("Start the clock")
-  driving.go_on_sorting(tab, 25)
+  driving.go_on_sorting(tab)
   expect tab.is_visible("Calm and clean") and tab.has_text(css("aside"), "Practice from 0:50.")
   expect not tab.has_text(css("main"), "record")
 
@@ -117,8 +117,7 @@ test "the old hand's run has no line about a record, even after one of hers that
   fill_logbook(tab, [entry("house", 9, 63, 5)])
   sort_in_1_03(tab)
   tab.click("Back to the yards")
-  tab.click("Watch the old hand")
-  wait(45s)
+  driving.watch_the_old_hand(tab)
   expect figures(tab) == ["9 of 9", "0", "0:29"] and not tab.has_text(css("main"), "record")
   expect tab.is_visible("No mistakes to replay.")
   tab.click("Back to the yards")
@@ -128,11 +127,11 @@ test "the old hand's run has no line about a record, even after one of hers that
 test "a run is set against one that another tab finished meanwhile, but not against a later one" {
   set_time_limit(5m)
   (first, second) = (open_yards(), open_yards())
-  driving.sort_by_the_warning(first, 60)
+  driving.sort_by_the_warning(first, seconds: 60)
   first.press("p")
   sort_in_1_03(second)
   first.press("p")
-  driving.go_on_sorting(first, 5)
+  driving.go_on_sorting(first)
   expect record_lines(second) == ["Your first record for this mob."]
   expect record_lines(first) == ["That equals your record of 1:03."]
 
@@ -146,11 +145,11 @@ test "a run is set against one that another tab finished meanwhile, but not agai
 
 // Partway through, she presses them onto the shut race gate.
 fn sort_roughly_in_1_09(tab: BrowserTab) {
-  driving.sort_by_the_warning(tab, 42)
+  driving.sort_by_the_warning(tab, seconds: 42)
   tab.press("2")
   driving.walk_route(tab, "rr........ll")
   tab.press("2")
-  driving.go_on_sorting(tab, 21)
+  driving.go_on_sorting(tab)
   expect tab.is_visible("Too rough") and figures(tab) == ["9 of 9", "0", "1:09"]
 }
 
