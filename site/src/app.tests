@@ -187,30 +187,6 @@ test "leaving the page pauses the run, and lets go of the keys" {
   expect place_of(tab, ".hand") == stopped
 }
 
-test "on a phone, one finger steers while another works a gate" {
-  tab = open_yards()
-  tab.resize(390, 750)
-  tab.finger_down(css(".yards"), 300, 300)
-  tab.finger_down(css(".yards"), 2290, 750, finger: 2)
-  tab.finger_up(finger: 2)
-  tab.finger_move(css(".yards"), 600, 250)
-  tab.cancel_touch()
-  wait(3s)
-  expect tab.is_visible("To the lamb pen") and place_of(tab, ".hand").0.is_near(600, 10)
-  expect not tab.overflows_horizontally(css("html"))
-  tab.click("Finish and count")
-  expect not tab.overflows_horizontally(css("html"))
-}
-
-test "on a phone, starting work brings the stress meter into sight" {
-  tab = open_yards()
-  tab.resize(390, 700)
-  tab.click("Start work")
-  wait(1s)
-  (gates, meter) = (tab.bounding_box(css(".gate-bar")), tab.bounding_box(css(".stress")))
-  expect gates.y + gates.height <= meter.y and meter.y + meter.height <= 700
-}
-
 test "random clicks and keys don't break the page" {
   set_time_limit(120s)
   open_yards().run_random_steps(80)

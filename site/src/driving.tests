@@ -8,6 +8,24 @@ pub fn open_yards() -> BrowserTab {
   tab
 }
 
+// The page is loaded with a touch screen already there.
+pub fn open_on_a_phone(width: Int = 390, height: Int = 800) -> BrowserTab {
+  tab = test_tabs.open_blank_tab()
+  tab.add_touch_screen()
+  tab.resize(width, height)
+  tab.visit("/")
+  tab.set_frame_rate(10)
+  tab
+}
+
+// She waits after each, so that the next isn't taken for a double click.
+pub fn press_in_turn(tab: BrowserTab, buttons: [Str]) {
+  for button in buttons {
+    tab.click(button)
+    wait(600ms)
+  }
+}
+
 pub fn entry(job: Str, right: Int, seconds: Int, peak: Int, flock: Int = 9) -> Text {
   counts = "\"right\":{right},\"wrong\":{flock - right},\"unsorted\":0"
   "\{\"job\":\"{job}\",\"score\":\{{counts},\"seconds\":{seconds},\"peak_stress\":{peak}}}"
@@ -123,6 +141,14 @@ pub fn corner_the_flock(tab: BrowserTab) {
 
 // With every gate shut, she keeps after one of the house mob until the stress is just over 70%.
 pub fn chase_one(tab: BrowserTab) { walk_route(tab, "dddrdrrrrud.d") }
+
+// A rough run of 0:06, whose one moment is for going over the limit.
+pub fn after_a_chase() -> BrowserTab {
+  tab = open_yards()
+  chase_one(tab)
+  tab.click("Finish and count")
+  tab
+}
 
 // She fills the race against its shut gate, and then goes round to stand ahead of the leader.
 pub fn head_off_the_race(tab: BrowserTab) {

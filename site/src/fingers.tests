@@ -1,21 +1,28 @@
-// She walks with one finger, and presses buttons with another.
+// Touch: she walks with one finger, and presses buttons with another. What fits on a phone's screen
+// is in windows.tests.
 import test_tabs { BrowserTab, css, wait }
-import ./driving { place_of }
+import ./driving { open_on_a_phone, open_yards, place_of, press_in_turn }
 
 with test_tabs
-
-fn open_on_a_phone() -> BrowserTab {
-  tab = test_tabs.open_blank_tab()
-  tab.add_touch_screen()
-  tab.resize(390, 800)
-  tab.visit("/")
-  tab.set_frame_rate(10)
-  tab
-}
 
 fn tap_with_another_finger(tab: BrowserTab, target: Str) {
   tab.finger_down(target, 20, 15, finger: 2)
   tab.finger_up(finger: 2)
+}
+
+test "on a phone, one finger steers while another works a gate" {
+  tab = open_yards()
+  tab.resize(390, 750)
+  tab.finger_down(css(".yards"), 300, 300)
+  tab.finger_down(css(".yards"), 2290, 750, finger: 2)
+  tab.finger_up(finger: 2)
+  tab.finger_move(css(".yards"), 600, 250)
+  tab.cancel_touch()
+  wait(3s)
+  expect tab.is_visible("To the lamb pen") and place_of(tab, ".hand").0.is_near(600, 10)
+  expect not tab.overflows_horizontally(css("html"))
+  tab.click("Finish and count")
+  expect not tab.overflows_horizontally(css("html"))
 }
 
 test "a second finger works the gates and pauses, while the first goes on walking her" {
@@ -47,15 +54,6 @@ test "a second finger works the gates and pauses, while the first goes on walkin
   expect tab.is_visible("To the lamb pen")
 }
 
-// Loads the page afresh, and presses these buttons in turn.
-fn get_to(tab: BrowserTab, buttons: [Str]) {
-  tab.reload()
-  for button in buttons {
-    tab.click(button)
-    wait(600ms)
-  }
-}
-
 test "every button that shows while she works does for a second finger what one click does" {
   set_time_limit(10m)
   way: List<Str> = each(
@@ -65,16 +63,18 @@ test "every button that shows while she works does for a second finger what one 
     ["Start work", "Finish and count", "Take over from here", "Start the clock", "Pause"],
   )
   tab = open_on_a_phone()
-  get_to(tab, way)
+  press_in_turn(tab, way)
   buttons = tab.texts(css("button:enabled")).map(words => css("button", text: words))
   expect buttons.size >= 2
   for button in buttons {
-    get_to(tab, way)
+    tab.reload()
+    press_in_turn(tab, way)
     before = tab.screen()
     tab.click(button)
     clicked = tab.screen()
 
-    get_to(tab, way)
+    tab.reload()
+    press_in_turn(tab, way)
     tab.finger_down(css(".yards"), 180, 200)
     tap_with_another_finger(tab, button)
     tab.finger_up()
@@ -85,7 +85,7 @@ test "every button that shows while she works does for a second finger what one 
 test "a tap counts once, whenever another finger comes and goes" {
   set_time_limit(120s)
   tab = open_on_a_phone()
-  get_to(tab, ["Start work"])
+  press_in_turn(tab, ["Start work"])
 
   // B puts a finger on the button and b lifts it, and G and g do the same on the ground.
   for order in ["Bb", "GBbg", "GBgb", "BGbg", "BGgb", "GgBb", "BbGg"] {
@@ -107,7 +107,7 @@ test "a tap counts once, whenever another finger comes and goes" {
 test "a second finger that slides off a button, or is interrupted, doesn't press it" {
   set_time_limit(120s)
   tab = open_on_a_phone()
-  get_to(tab, ["Start work"])
+  press_in_turn(tab, ["Start work"])
   tab.finger_down(css(".yards"), 180, 200)
   tab.finger_down("Sorting gate", 20, 15, finger: 2)
   tab.finger_move("Race gate", 20, 15, finger: 2)
@@ -120,7 +120,7 @@ test "a second finger that slides off a button, or is interrupted, doesn't press
 test "a double tap on Finish doesn't throw the debrief away" {
   tab = open_on_a_phone()
   tab.resize(1280, 800)
-  get_to(tab, ["Start work"])
+  press_in_turn(tab, ["Start work"])
   finish = tab.bounding_box("Finish and count")
   tab.finger_down("Finish and count", 20, 15)
   tab.finger_up()

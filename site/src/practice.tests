@@ -1,7 +1,8 @@
 // Taking over a finished run, and going back to it.
 import test_tabs { BrowserTab, css, wait }
 import ./driving {
-  figures, hold, moments, open_yards, place_of, replay_moment, take_over_at, walk_route,
+  after_a_chase, figures, hold, moments, open_yards, place_of, replay_moment, take_over_at,
+  walk_route,
 }
 
 with test_tabs
@@ -12,14 +13,6 @@ fn position(tab: BrowserTab) -> Int {
 
 fn is_labeled_practice(tab: BrowserTab) -> Bool {
   tab.is_visible(css(".practice", text: "Practice"))
-}
-
-// A rough run of 0:06, whose one moment is for going over the limit.
-fn after_a_chase() -> BrowserTab {
-  tab = open_yards()
-  driving.chase_one(tab)
-  tab.click("Finish and count")
-  tab
 }
 
 // Where every sheep and gate is drawn, how each sheep looks, and where the hand is.
@@ -236,72 +229,6 @@ test "the chart marks where she took over, and the stress and time are set besid
   expect tab.texts(css(".takeover")) == ["Took over"]
     and tab.has_text(css("aside"), "Practice from 0:02.")
   expect comparison(tab)[2..] == ["Peak stress | 0% | 72%", "Time | 0:05 | 0:06"]
-}
-
-// Whether all of this is on the screen, and clear of the yards that stay at the top of it.
-fn is_below_the_stage(tab: BrowserTab, target: Str, height: F64) -> Bool {
-  (stage, box) = (tab.bounding_box(css(".stage")), tab.bounding_box(target))
-  stage.y + stage.height <= box.y and box.y + box.height <= height
-}
-
-test "on an upright phone, each step of a practice comes into sight and fits the screen" {
-  set_time_limit(120s)
-  tab = after_a_chase()
-  tab.resize(390, 750)
-  tab.tap(css(".incidents li > button"))
-  wait(1s)
-  expect is_below_the_stage(tab, "Try it again", 750)
-  tab.tap("Try it again")
-  wait(1s)
-  expect is_below_the_stage(tab, "Start the clock", 750)
-    and tab.bounding_box(css(".practice")).y >= 0
-  expect not tab.overflows_horizontally(css("html"))
-
-  tab.tap("Finish and count")
-  wait(1s)
-  expect is_below_the_stage(tab, css(".comparison"), 750)
-  expect not tab.overflows_horizontally(css("html"))
-  expect tab.bounding_box(css(".comparison td:last-child", text: "72%")).x < 340
-
-  tab.tap("Back to the original run")
-  wait(1s)
-  expect is_below_the_stage(tab, css("h2", text: "Too rough"), 750)
-  tab.tap("Take over from here")
-  wait(1s)
-  expect is_below_the_stage(tab, "Start the clock", 750)
-}
-
-test "on a 375 by 667 phone, a waiting practice has the yards and all of Start the clock in sight" {
-  set_time_limit(120s)
-  tab = test_tabs.open_blank_tab()
-  tab.add_touch_screen()
-  tab.resize(375, 667)
-  tab.visit("/")
-  tab.set_frame_rate(10)
-  driving.chase_one(tab)
-  tab.tap("Finish and count")
-  wait(1s)
-  replay_moment(tab, 1)
-  tab.tap(each("Try it again", "Take over from here"))
-  wait(1s)
-  expect is_below_the_stage(tab, "Start the clock", 667) and tab.bounding_box(css(".yards")).y >= 0
-  expect is_below_the_stage(tab, css(".stress"), 667) and is_below_the_stage(tab, css(".boss"), 667)
-}
-
-test "on the smallest phones, the original's figures and the takeover's mark aren't cut off" {
-  tab = after_a_chase()
-  take_over_at(tab, 40)
-  walk_route(tab, "uuuu")
-  tab.click("Finish and count")
-  (width, height) = each((320, 640), (844, 390))
-  tab.resize(width, height)
-  for (inner, outer) in [
-    (".comparison th:last-child", ".comparison"),
-    (".takeover span", ".chart"),
-  ] {
-    (part, whole) = (tab.bounding_box(css(inner)), tab.bounding_box(css(outer)))
-    expect whole.x <= part.x and part.x + part.width <= whole.x + whole.width + 0.5
-  }
 }
 
 test "going back shows the original's debrief, from a practice that's at any stage" {

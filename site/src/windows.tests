@@ -1,21 +1,40 @@
-// What she can see without scrolling, in windows of every shape.
+// What she can see without scrolling, in windows of every shape, phones among them.
 import test_tabs { BoundingBox, BrowserTab, css, wait }
-import ./driving { charge_the_flock, open_yards }
+import ./driving { after_a_chase, charge_the_flock, open_on_a_phone, open_yards, press_in_turn }
 
 with test_tabs
 
-// A box may be a fraction of a pixel out, since the page scrolls by whole ones.
+const yards = css(".yards")
+const meter = css(".stress")
+const sorting_gate = css(".sorting")
+
 fn is_inside(box: BoundingBox, outer: BoundingBox) -> Bool {
-  outer.x - 0.5 <= box.x
-    and outer.y - 0.5 <= box.y
-    and box.x + box.width <= outer.x + outer.width + 0.5
-    and box.y + box.height <= outer.y + outer.height + 0.5
+  outer.x <= box.x
+    and outer.y <= box.y
+    and box.x + box.width <= outer.x + outer.width
+    and box.y + box.height <= outer.y + outer.height
 }
 
-fn expect_in_sight(tab: BrowserTab, size: (Int, Int), selectors: [Str]) {
-  window = BoundingBox { x: 0, y: 0, width: F64(size.0), height: F64(size.1) }
-  hidden = selectors.filter(it => not is_inside(tab.bounding_box(css(it)), window))
-  expect (size, hidden) == (size, [])
+// A box may be a fraction of a pixel out, since the page scrolls by whole ones.
+fn with_slack(box: BoundingBox) -> BoundingBox {
+  BoundingBox { x: box.x - 0.5, y: box.y - 0.5, width: box.width + 1, height: box.height + 1 }
+}
+
+fn whole_window(size: (Int, Int)) -> BoundingBox {
+  with_slack(BoundingBox { x: 0, y: 0, width: F64(size.0), height: F64(size.1) })
+}
+
+// In an upright window, the yards and their controls stay at the top and hide what's behind them.
+fn below_the_stage(tab: BrowserTab, size: (Int, Int)) -> BoundingBox {
+  stage = tab.bounding_box(css(".stage"))
+  top = stage.y + stage.height
+  BoundingBox { x: 0, y: top, width: F64(size.0), height: F64(size.1) - top }
+}
+
+// The area is on both sides of the comparison so that a failure shows it.
+fn expect_in_sight(tab: BrowserTab, area: BoundingBox, targets: [Str]) {
+  hidden = targets.filter(it => not is_inside(tab.bounding_box(it), area))
+  expect (area, hidden) == (area, [])
 }
 
 test "a short window shows the meter while she works, and the yards while a moment plays" {
@@ -25,16 +44,16 @@ test "a short window shows the meter while she works, and the yards while a mome
   tab.resize(size.0, size.1)
   tab.click("Start work")
   wait(1s)
-  expect_in_sight(tab, size, [".yards", ".stress", ".sorting"])
+  expect_in_sight(tab, whole_window(size), [yards, meter, sorting_gate])
 
   charge_the_flock(tab)
   tab.click("Finish and count")
   wait(1s)
   tab.click(css(".incidents button", showing: "Jam in the forcing pen"))
   wait(1s)
-  expect_in_sight(tab, size, [".yards"])
+  expect_in_sight(tab, whole_window(size), [yards])
   wait(3s)
-  expect_in_sight(tab, size, [".yards", ".subject"])
+  expect_in_sight(tab, whole_window(size), [yards, css(".subject")])
 }
 
 // The smallest windows, some common ones, those on each side of a change of layout, and squares.
@@ -43,12 +62,6 @@ const widths = [320, 390, 568, 703, 704, 844, 1023, 1024, 1152, 1920]
 fn window_sizes(width: Int) -> List<(Int, Int)> {
   heights = [320, 390, 511, 512, 640, 1024, max(568, width), width - 1]
   heights.filter(height => max(width, height) >= 568).map(height => (width, height))
-}
-
-// She waits after each, so that the next isn't taken for a double click.
-fn press(tab: BrowserTab, target: Str) {
-  tab.click(target)
-  wait(600ms)
 }
 
 test "in any window, the yards, the meter and the sorting gate show whenever the clock starts" {
@@ -60,9 +73,9 @@ test "in any window, the yards, the meter and the sorting gate show whenever the
       "Start work", "Pause", "Carry on", "Finish and count", "Take over from here",
       "Start the clock", "Finish and count", "Back to the yards",
     ] {
-      press(tab, button)
+      press_in_turn(tab, [button])
       if button is "Start work" | "Carry on" | "Start the clock" {
-        expect_in_sight(tab, size, [".yards", ".stress", ".sorting"])
+        expect_in_sight(tab, whole_window(size), [yards, meter, sorting_gate])
       }
     }
   }
@@ -73,7 +86,7 @@ test "in any window, picking a moment shows all of the yards, however far she ha
   tab = open_yards()
   charge_the_flock(tab)
   wait(8s)
-  press(tab, "Finish and count")
+  press_in_turn(tab, ["Finish and count"])
   for size in window_sizes(each(widths)) {
     tab.resize(size.0, size.1)
 
@@ -81,24 +94,24 @@ test "in any window, picking a moment shows all of the yards, however far she ha
     for number in [1, 2] {
       tab.press_in(css(".incidents li:nth-child({number}) > button"), "enter")
       wait(600ms)
-      expect_in_sight(tab, size, [".yards", "#try-again"])
+      expect_in_sight(tab, whole_window(size), [yards, "Try it again"])
     }
 
     tab.scroll_by(css(".standings h2"), 0, 5000)
     if size.0 > size.1 {
-      expect not tab.bounding_box(css(".yards")).overlaps(tab.bounding_box(css(".records")))
+      expect not tab.bounding_box(yards).overlaps(tab.bounding_box(css(".records")))
     }
 
     tab.press("enter")
     wait(600ms)
-    expect_in_sight(tab, size, [".yards"])
+    expect_in_sight(tab, whole_window(size), [yards])
   }
 }
 
 fn expect_the_briefing_to_fit(tab: BrowserTab, size: (Int, Int)) {
   for mob in ["Hill mob", "Weaning day", "House mob"] {
     tab.press_in(mob, "enter")
-    panel = tab.bounding_box(css("aside"))
+    panel = with_slack(tab.bounding_box(css("aside")))
     parts = tab.bounding_boxes(css(".segmented button, .mob li"))
     expect (size, parts.count(it => is_inside(it, panel))) == (size, 5)
     expect not tab.overflows_horizontally(css("html, .segmented, .segmented button, .mob li"))
@@ -137,5 +150,72 @@ test "in any window, nothing spills out of its panel, and the page never scrolls
       spills = tab.overflows_horizontally(css("html, .panel, .controls, .gate, .timeline"))
       expect (size, spills) == (size, false)
     }
+  }
+}
+
+test "on a phone, starting work brings the stress meter into sight" {
+  size = (390, 700)
+  tab = open_yards()
+  tab.resize(size.0, size.1)
+  tab.click("Start work")
+  wait(1s)
+  expect_in_sight(tab, below_the_stage(tab, size), [meter])
+}
+
+test "on an upright phone, each step of a practice comes into sight and fits the screen" {
+  set_time_limit(120s)
+  size = (390, 750)
+  tab = after_a_chase()
+  tab.resize(size.0, size.1)
+  tab.tap(css(".incidents li > button"))
+  wait(1s)
+  expect_in_sight(tab, below_the_stage(tab, size), ["Try it again"])
+  tab.tap("Try it again")
+  wait(1s)
+  expect_in_sight(tab, below_the_stage(tab, size), ["Start the clock"])
+  expect tab.bounding_box(css(".practice")).y >= 0
+  expect not tab.overflows_horizontally(css("html"))
+
+  tab.tap("Finish and count")
+  wait(1s)
+  expect_in_sight(tab, below_the_stage(tab, size), [css(".comparison")])
+  expect not tab.overflows_horizontally(css("html"))
+  expect tab.bounding_box(css(".comparison td:last-child", text: "72%")).x < 340
+
+  tab.tap("Back to the original run")
+  wait(1s)
+  expect_in_sight(tab, below_the_stage(tab, size), [css("h2", text: "Too rough")])
+  tab.tap("Take over from here")
+  wait(1s)
+  expect_in_sight(tab, below_the_stage(tab, size), ["Start the clock"])
+}
+
+test "on a 375 by 667 phone, a waiting practice has the yards and all of Start the clock in sight" {
+  set_time_limit(120s)
+  size = (375, 667)
+  tab = open_on_a_phone(width: size.0, height: size.1)
+  driving.chase_one(tab)
+  tab.tap("Finish and count")
+  wait(1s)
+  driving.replay_moment(tab, 1)
+  tab.tap(each("Try it again", "Take over from here"))
+  wait(1s)
+  expect tab.bounding_box(yards).y >= 0
+  expect_in_sight(tab, below_the_stage(tab, size), ["Start the clock", meter, css(".boss")])
+}
+
+test "on the smallest phones, the original's figures and the takeover's mark aren't cut off" {
+  tab = after_a_chase()
+  driving.take_over_at(tab, 40)
+  driving.walk_route(tab, "uuuu")
+  tab.click("Finish and count")
+  (width, height) = each((320, 640), (844, 390))
+  tab.resize(width, height)
+  for (inner, outer) in [
+    (".comparison th:last-child", ".comparison"),
+    (".takeover span", ".chart"),
+  ] {
+    (part, whole) = (tab.bounding_box(css(inner)), tab.bounding_box(css(outer)))
+    expect whole.x <= part.x and part.x + part.width <= whole.x + whole.width + 0.5
   }
 }
