@@ -1,8 +1,13 @@
 // Helpers that set up a scene and let it play.
+import random
 import vectors { vec2 }
 import ../rules/gates { Gate }
-import ../rules/yards { Animal, Kind }
-import ./ground { ticks_per_second, to_point }
+import ../rules/geometry { Segment }
+import ../rules/plan { Pen }
+import ../rules/yards { Animal, Kind, Yards }
+import ./film { Film }
+import ./frame { Frame }
+import ./ground { ticks_per_second, to_point, to_vec }
 import ./old_hand
 import ./run { Run }
 import ./sheep { Trouble }
@@ -46,4 +51,49 @@ pub fn hand_over(edit run: Run, seconds: Int) {
     old_hand.work(edit run)
     run.tick()
   }
+}
+
+// Says which moves the yards allow, without looking at their geometry.
+fn may_pass(from: Pen, to: Pen, yards: Yards) -> Bool {
+  match (from, to) {
+    (:holding, :forcing) => yards.notch(:yard) > 0
+    (:holding, :ewes) => yards.notch(:ewe_return) > 0
+    (:holding, :lambs) => yards.notch(:lamb_return) > 0
+    (:forcing, :race) => true
+    (:race, :ewes) => yards.notch(:sorting) < gates.last_notch
+    (:race, :lambs) => yards.notch(:sorting) > 0
+    else => from == to
+  }
+}
+
+// She charges at one sheep after another, and slams these gates on them. At every tick, this
+// expects each sheep to be in the yards, and to have changed pens only by an open gate.
+pub fn run_amok(edit run: Run, seed: u32, slammed: [Gate]) -> Film {
+  var film = Film(run.frame())
+  var rng = random.new(seed)
+  for _ in 0..60 * ticks_per_second {
+    if rng.chance(0.04) {
+      run.order = :walk_to(run.flock[rng.below(run.flock.size)].at - vec2(1.0, 0.0))
+    }
+
+    if rng.chance(0.03) { run.latches.toggle(slammed[rng.below(slammed.size)]) }
+    before = run.flock.map(it => it.pen)
+    run.tick()
+    for index, sheep in run.flock {
+      expect may_pass(before[index], sheep.pen, run.yards)
+        or may_pass(sheep.pen, before[index], run.yards)
+      expect 1 < sheep.at.x < 26 and 1 < sheep.at.y < 14
+      expect sheep.at == to_vec(run.yards.animals[index].spot)
+    }
+
+    frame = run.frame()
+    expect Pen.all.sum(pen => frame.count(pen)) == run.job.flock()
+    film.record(frame)
+  }
+
+  film
+}
+
+pub fn leaf_in(frame: Frame, gate: Gate) -> Segment {
+  Segment { from: gate.leaf(0).from, to: to_point(frame.tip(gate)) }
 }
