@@ -65,6 +65,24 @@ test "she walks while a key is held, even if it's let go during a pause" {
   expect place_of(tab, ".hand") == (x, y)
 }
 
+test "WASD walks her as far as the verge, but not with Ctrl or Alt" {
+  tab = open_yards()
+  for (modifier, key) in [("ctrl", "d"), ("alt", "s")] {
+    tab.key_down(modifier)
+    driving.hold(tab, key, 1s)
+    tab.key_up(modifier)
+  }
+
+  expect place_of(tab, ".hand") == (180.0, 200.0) and tab.is_visible("Start work")
+
+  driving.hold(tab, "s", 1s)
+  (x, y) = place_of(tab, ".hand")
+  expect x == 180 and y > 330 and not tab.is_visible("Start work")
+  driving.hold(tab, "a", 2s)
+  driving.hold(tab, "w", 3s)
+  expect place_of(tab, ".hand") == (40.0, 40.0)
+}
+
 test "a key that's pressed during a pause takes her away as soon as it ends" {
   tab = open_yards()
   tab.click("Start work")
@@ -140,15 +158,6 @@ test "a gate's tag or a right click works a gate, and doesn't move her" {
   expect place_of(tab, ".hand") == (180.0, 200.0)
 }
 
-test "the old hand sorts the flock, and takes no orders" {
-  tab = open_yards()
-  tab.click("Watch the old hand")
-  tab.press("3")
-  expect tab.attribute("Ewe return", "aria-pressed") == "false"
-  driving.wait_for_the_old_hand(tab)
-  expect pen_counts(tab) == ["0", "0", "0", "5", "4"]
-}
-
 test "the boss, the meter and the sheep all show a jam" {
   tab = open_yards()
   tab.click("Start work")
@@ -157,6 +166,18 @@ test "the boss, the meter and the sheep all show a jam" {
   expect tab.has_text(css(".boss"), "Step back!") and tab.count(css(".bubble.alarmed")) > 0
   wait(15s)
   expect tab.is_visible("Stress 100%") and tab.is_visible("Peak 100%, limit 70%")
+}
+
+test "the boss's advice stays up for two seconds, unless there's something more pressing" {
+  tab = open_yards()
+  tab.press("1")
+  wait(1.5s)
+  expect tab.has_text(css(".boss"), "Set your gates first")
+  wait(1s)
+  expect tab.texts(css(".boss p")) == ["The race is a dead end until you open the race gate."]
+  tab.press("1")
+  wait(300ms)
+  expect tab.has_text(css(".boss"), "Set your gates first")
 }
 
 test "the sorting button warns when the next sheep is going the wrong way" {

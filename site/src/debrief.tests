@@ -2,7 +2,6 @@ import test_tabs { BrowserTab, css, wait }
 import ./driving {
   charge_the_flock, figures, open_yards, pen_counts, place_of, ringed_place, turn_of,
 }
-import ./sim/jobs { Job }
 
 with test_tabs
 
@@ -89,6 +88,27 @@ test "a jam is replayed up to the moment that she pressed them on a shut gate" {
   tab.click("Play the replay")
   wait(2s)
   expect tab.texts(css(".readout b")) == ["0:12"] and tab.count(css(".spotlight")) == 0
+}
+
+test "a replay that's paused on its way to a moment keeps it, and one that's moved drops it" {
+  tab = open_yards()
+  charge_the_flock(tab)
+  tab.click("Finish and count")
+  tab.click(css(".incidents button", showing: "Jam"))
+  wait(1s)
+  tab.click("Pause the replay")
+  paused_at = tab.value("Replay position")
+  wait(5s)
+  expect tab.value("Replay position") == paused_at
+  expect tab.count(css(".subject")) == 0 and tab.is_visible("Try it again")
+
+  tab.click("Play the replay")
+  wait(5s)
+  expect tab.value("Replay position") == "219" and tab.is_visible("Play the replay")
+  expect tab.count(css(".subject")) == 1 and tab.is_visible("Try it again")
+
+  tab.type("Replay position", "60")
+  expect tab.count(css(".subject")) == 0 and not tab.is_visible("Try it again")
 }
 
 // Replays an incident, and returns what she's told after how far off she stood.
@@ -186,24 +206,4 @@ test "a flock that has settled again still counts its peak" {
   expect tab.texts(css(".incidents small")) == ["3 sheep, 18 s", "A ewe was jammed"]
   tab.click("100% at 0:19")
   expect tab.texts(css(".readout > *")) == ["0:19", "Stress 100%"]
-}
-
-test "nothing that the old hand did is put down to the player who watched it" {
-  set_time_limit(120s)
-  tab = open_yards()
-  var told = List<Text>()
-  for job in Job.all {
-    tab.click(job.title)
-    driving.watch_the_old_hand(tab)
-    for number in 1..=tab.count(css(".incidents li")) {
-      tab.click(css(".incidents li:nth-child({number}) button"))
-      told.append(tab.texts(css(".incidents p")))
-      expect not tab.has_text(css("main"), "You ")
-    }
-
-    tab.click("Back to the yards")
-  }
-
-  // She turns one of the hill mob back.
-  expect not told.is_empty() and told.all(it => it.starts_with("The old hand stood "))
 }

@@ -26,8 +26,16 @@ pub fn press_in_turn(tab: BrowserTab, buttons: [Str]) {
   }
 }
 
-pub fn entry(job: Str, right: Int, seconds: Int, peak: Int, flock: Int = 9) -> Text {
-  counts = "\"right\":{right},\"wrong\":{flock - right},\"unsorted\":0"
+// A run as it's saved. Those of the flock who aren't right or unsorted are in the wrong pen.
+pub fn entry(
+  job: Str,
+  right: Int,
+  seconds: Int,
+  peak: Int,
+  flock: Int = 9,
+  unsorted: Int = 0,
+) -> Text {
+  counts = "\"right\":{right},\"wrong\":{flock - right - unsorted},\"unsorted\":{unsorted}"
   "\{\"job\":\"{job}\",\"score\":\{{counts},\"seconds\":{seconds},\"peak_stress\":{peak}}}"
 }
 

@@ -19,6 +19,19 @@ test "a calm, slow run is listed above a fast one that went over the limit" {
   expect tab.is_visible(nothing_yet)
 }
 
+test "a stray and an unsorted sheep rank alike, and neither they nor a rough run make a record" {
+  tab = open_yards()
+  fill_logbook(tab, [
+    entry("house", 7, 60, 5),
+    entry("house", 7, 70, 5, unsorted: 2),
+    entry("house", 7, 50, 60, unsorted: 2),
+    entry("house", 8, 20, 71),
+    entry("house", 9, 90, 100),
+  ])
+  expect tab.texts(css(".standings td:last-child")) == ["0:50", "1:00", "1:10", "1:30", "0:20"]
+  expect tab.is_visible("No record yet")
+}
+
 test "a run is entered once, beside another tab's, and outlasts a reload" {
   tab = open_yards()
   ease_them_through(tab)
@@ -142,6 +155,14 @@ test "the logbook says when none of it can be read, but not when it's sound or w
     fill_logbook(tab, entries)
     expect not tab.is_visible(notice)
   }
+}
+
+test "a JSON object with no entries is an empty logbook, but a JSON list is a damaged one" {
+  (text, is_damaged) = each(("\{}", false), ("[]", true))
+  tab = open_yards()
+  tab.store(:local, "logbook", text)
+  if each(false, true) { tab.reload() }
+  expect tab.is_visible(nothing_yet) and tab.is_visible(notice) == is_damaged
 }
 
 // One of the house mob is in a pen after this, so the run is entered.

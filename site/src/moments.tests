@@ -76,6 +76,23 @@ test "lambs who are driven through the ewe return are put down to that gate" {
   expect tab.texts(css(".spotlight text")) == ["In by the ewe return"]
 }
 
+test "ewes who come in by the lamb return have their moments, in a run that's left unfinished" {
+  tab = open_yards()
+  tab.press("4")
+  walk_route(tab, "rrrd.d.d.d.d.d.d.l.d.r.d.r.r.r.....")
+  tab.click("Finish and count")
+  expect tab.is_visible("Calm, but unfinished") and figures(tab) == ["4 of 9", "2", "0:17"]
+  expect tab.texts(css(".incidents .wrong-pen")) == [
+    "0:11 Ewe in the lamb pen By the lamb return",
+    "0:13 Ewe in the lamb pen By the lamb return",
+  ]
+
+  replay_moment(tab, 1)
+  expect tab.texts(css(".incidents p")).join("")
+    == "You let this ewe in by the lamb return. "
+      + "Next time, open it only to bring a stray out, and shut it behind her."
+}
+
 test "a lamb who's brought round to her own pen keeps her moment, which is marked as put right" {
   set_time_limit(120s)
   tab = open_yards()

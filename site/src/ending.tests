@@ -1,4 +1,4 @@
-// A run ends at the first instant at which every animal is in the right pen.
+// A run ends by itself as soon as every animal is in the right pen, or after 20 minutes.
 import test_tabs { css, wait }
 import ./driving { figures, moments, open_yards, sort_by_the_warning }
 
@@ -39,4 +39,17 @@ test "a practice that's calm until the last sheep is in stays calm, wherever she
   expect tab.is_visible("Calm and clean") and tab.value("Replay position") == "613"
   expect tab.texts(css(".comparison td:nth-child(2)")) == ["9 of 9", "0", "31%", "0:30"]
   expect not moments(tab).has("Over the limit")
+}
+
+test "a run that's left alone ends at 20 minutes, and isn't saved" {
+  set_time_limit(5m)
+  tab = open_yards()
+
+  // This is the lowest rate at which the clock keeps up.
+  tab.set_frame_rate(4)
+  tab.click("Start work")
+  wait(20m + 1s)
+  expect tab.value("Replay position") == "24000" and figures(tab) == ["0 of 9", "0", "20:00"]
+  expect tab.is_visible("Calm, but unfinished") and tab.is_visible("No mistakes to replay.")
+  expect tab.is_disabled("Take over from here") and tab.stored_keys(:local).is_empty()
 }
