@@ -236,3 +236,23 @@ test "two tabs that both open a damaged logbook keep its runs once, and each oth
   first.reload()
   expect rows(first).size == 3 and rows(first)[0] == "1 | 5% | 9 of 9 | 0:50"
 }
+
+test "a run is added to whatever is saved by then, and not to runs that were rescued earlier" {
+  set_time_limit(5m)
+  tab = open_yards()
+  fill_logbook(tab, [entry("house", 9, 40, 5), "7"])
+  tab.reload()
+  expect rows(tab) == ["1 | 5% | 9 of 9 | 0:40"]
+
+  // Another tab damages it differently, mends it, empties it or removes it.
+  other = entry("house", 9, 50, 5)
+  (text, kept): (Text?, Int) =
+    each(("[{other}", 1), ("\{\"entries\":[{other}]}", 1), ("\{}", 0), (none, 0))
+  is_heard = each(true, false)
+  tab.store(:local, "logbook", text, is_heard: is_heard)
+  if is_heard { expect tab.count(css(".standings td", text: "0:50")) == kept }
+  make_a_short_run(tab)
+  tab.reload()
+  expect rows(tab).size == kept + 1 and not tab.has_text(css(".standings"), "0:40")
+  expect tab.count(css(".standings td", text: "0:50")) == kept
+}
