@@ -1,7 +1,6 @@
-fn saved_runs(text: Str) -> List<Entry> { read_whole(text)?.entries else readable_entries(text) }
-
 test "a logbook that's sound is read whole" (entries: List<Entry>) {
-  expect read_whole(json.encode(Logbook { entries })) == Logbook { entries }
+  text = json.encode(Logbook { entries })
+  expect read_whole(text) == Logbook { entries } and rescue(text) == Logbook { entries }
 }
 
 // Where it's damaged, how many bytes are lost there, and what's in their place.
@@ -21,7 +20,12 @@ test "wherever the text is damaged, each run that the damage missed is read, in 
     start = end + 1
   }
 
-  runs = saved_runs(text[..from] + damage.put + text[to..])
+  damaged = text[..from] + damage.put + text[to..]
+  runs = rescue(damaged).entries
+
+  // If the damage goes unnoticed, the page reads the text whole, and has to get the same runs.
+  expect read_whole(damaged) is none or read_whole(damaged)?.entries == runs
+
   var matched = 0
   for run in runs {
     if missed.get(matched) == run { matched += 1 }
@@ -36,5 +40,5 @@ test "runs are rescued from under a damaged name, and whatever else they hold" {
   run = `{"job":"hill","score":{"right":1,"wrong":2,"unsorted":23,"seconds":9,"peak_stress":4}}`
   noted = run.replace(`"job"`, `"note":"}","job"`)
   text = each("\{\"entrxes\":[{run}]}", "\{\"entries\":[{noted},7]}", "\{\"entries\":[{run},\{\"jo")
-  expect read_whole(text) is none and saved_runs(text).map(it => json.encode(it)) == [run]
+  expect read_whole(text) is none and rescue(text).entries.map(it => json.encode(it)) == [run]
 }
