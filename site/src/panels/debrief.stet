@@ -1,7 +1,7 @@
 // How the run went.
 import icons { Icon }
 import ../rules/record { Showing }
-import ../rules/scoring { Score, stress_limit }
+import ../rules/scoring { Outcome, stress_limit }
 import ../state/logbook
 import ../state/replay
 import ../state/session
@@ -9,10 +9,11 @@ import ./incidents { Incidents }
 import ./practice { BackToOriginal, Comparison }
 import ./words { clock, clock_at }
 
-fn headline(score: Score) -> Str {
-  if not score.is_calm() { return "Too rough" }
-  if score.unsorted > 0 { return "Calm, but unfinished" }
-  if score.wrong > 0 { "Calm, with strays" } else { "Calm and clean" }
+table headline(is_calm: Bool, outcome: Outcome) -> Str {
+  false | _           => "Too rough"
+  true  | :unfinished => "Calm, but unfinished"
+  true  | :strays     => "Calm, with strays"
+  true  | :done       => "Calm and clean"
 }
 
 fn record_line(showing: Showing, seconds: Int) -> Text {
@@ -29,7 +30,9 @@ pub view Debrief() {
   live tensest = replay.film.tensest_tick()
 
   // The focus comes here, so that a last press of Space doesn't land on a button.
-  <h2 tabindex="-1" autofocus class.danger={not @score.is_calm()}>{headline(@score)}</h2>
+  <h2 tabindex="-1" autofocus class.danger={not @score.is_calm()}>
+    {headline(@score.is_calm(), @score.outcome())}
+  </h2>
   if session.attempt.origin is :practice(from, original) {
     <p><b>"Practice"</b>" from {clock_at(from)}. It isn’t entered in your logbook."</p>
     <Comparison practice={@score} original={original.run.score()}/>

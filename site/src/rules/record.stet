@@ -5,9 +5,7 @@ pub spec fn may_hold_record(score: Score) -> Bool {
   score.right == score.flock() and score.peak_stress <= stress_limit
 }
 
-fn is_calm_and_clean(score: Score) -> Bool {
-  score.is_calm() and score.wrong == 0 and score.unsorted == 0
-}
+fn is_calm_and_clean(score: Score) -> Bool { score.is_calm() and score.outcome() == :done }
 
 // The run that holds the record.
 pub fn holder(scores: [Score]) -> Score? {

@@ -7,11 +7,7 @@ pub type Percent = Int where 0 <= it <= 100
 
 pub const stress_limit = 70
 
-pub table Verdict | title: Str {
-  right           | "Right pen"
-  wrong           | "Wrong pen"
-  unsorted        | "Not sorted"
-}
+pub type Verdict = right | wrong | unsorted
 
 // An animal is judged by where it stands, and not by the way that it came there.
 pub fn judge(animal: Animal) -> Verdict {
@@ -50,6 +46,17 @@ pub fn score(animals: [Animal], seconds: Size, peak_stress: Percent) -> Score {
 pub fn Score.flock(self) -> Int { @right + @wrong + @unsorted }
 
 pub fn Score.is_calm(self) -> Bool { @peak_stress <= stress_limit }
+
+// How far the job has got: some are still to be sorted, all are sorted but some wrongly, or every
+// animal is in the right pen.
+pub type Outcome = unfinished | strays | done
+
+pub fn Score.outcome(self) -> Outcome {
+  claim (result == :done) == (@right == @flock())
+
+  if @unsorted > 0 { return :unfinished }
+  if @wrong > 0 { :strays } else { :done }
+}
 
 // Calm comes first, then the number in the right pen, and only then the time.
 pub fn Score.outranks(self, other: Score) -> Bool {

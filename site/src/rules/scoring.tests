@@ -22,6 +22,12 @@ test "reaching the limit is calm, and passing it isn't" {
   expect run(10, 60, 70).is_calm() and not run(10, 60, 71).is_calm()
 }
 
+test "a job is unfinished while any animal is unsorted, and done only if there's no stray" {
+  (wrong, unsorted, outcome): (Size, Size, Outcome) =
+    each((0, 0, :done), (1, 0, :strays), (0, 1, :unfinished), (1, 1, :unfinished))
+  expect Score { ..run(8, 60, 0), wrong, unsorted }.outcome() == outcome
+}
+
 test "runs are ranked by calm, then accuracy, then time" {
   (rough, sloppy, slow, best) = (run(10, 20, 71), run(4, 30, 10), run(10, 800, 5), run(10, 90, 70))
   expect ranked([rough, sloppy, slow, best]) == [best, slow, sloppy, rough]

@@ -16,19 +16,22 @@ pub table Advice    | words: Str {
   start_the_race    | "She’s stalled in the race. Stand off to the side, just behind her shoulder."
   drive             | "Go wide round behind them, and walk them at the gateway."
   feed_the_race     | "Just touch the back of the mob with your circle. The leaders will find the race."
-  done              | "That’s the lot."
 }
 
-pub fn advise(run: Run) -> Advice {
+// The boss has no next step to give once the job is done, since the run ends there.
+pub fn advise(run: Run) -> Advice? {
   if run.flock.filter_map(it => about(it.trouble)).min_by(it => Int(it)) is some(advice) {
     return advice
   }
 
-  score = run.score()
-  if score.unsorted == 0 {
-    return if score.wrong > 0 { :fetch_back } else { :done }
+  match run.score().outcome() {
+    :unfinished => next_step(run)
+    :strays => Advice.fetch_back
+    :done => none
   }
+}
 
+fn next_step(run: Run) -> Advice {
   is_holding = has_sheep(run, :holding)
   if is_holding and not run.latches.is_open(:yard) { return :open_yard_gate }
   if not run.latches.is_open(:race) { return :open_race_gate }

@@ -12,12 +12,12 @@ test "the boss has her open both gates before she drives" {
 }
 
 test "the advice follows the last sheep through the yards" {
-  (spot, advice) = each(
+  (spot, advice): ((F64, F64), Advice?) = each(
     ((11.0, 7.0), Advice.feed_the_race),
     ((16.0, 7.5), Advice.start_the_race),
     ((18.0, 7.5), Advice.sort),
     ((23.0, 11.0), Advice.fetch_back),
-    ((23.0, 4.0), Advice.done),
+    ((23.0, 4.0), none),
   )
   var run = ewes_at([spot])
   open(edit run, [:race])

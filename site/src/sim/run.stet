@@ -1,4 +1,5 @@
-// One attempt at a job, advanced a tick at a time. The same orders always give the same run.
+// The yards, the sheep and the hand as they are now, advanced a tick at a time. The same orders
+// always give the same run. It has no past, which is kept by an Attempt.
 import vectors { vec2 }
 import ../rules/gates { Gate }
 import ../rules/geometry { Segment }
@@ -176,5 +177,5 @@ pub spec fn Run.is_all_right(self) -> Bool {
 pub fn Run.is_over(self) -> Bool {
   claim result == (@is_all_right() or @ticks >= longest_minutes * 60 * ticks_per_second)
 
-  @score().right == @flock.size or @seconds() >= longest_minutes * 60
+  @score().outcome() == :done or @seconds() >= longest_minutes * 60
 }

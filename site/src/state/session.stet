@@ -60,7 +60,7 @@ fn set_up(take next: Attempt) {
   @attempt = next
   @previous = @latest
   @phase = :ready
-  (@boss_says, @said_at_tick) = (advise(@run), @run.ticks)
+  if advise(@run) is some(advice) { say(advice) }
 }
 
 pub fn start() {
@@ -139,9 +139,9 @@ fn tick() {
 
 // Advice stays up long enough to be read, unless there's something more pressing to say.
 fn hear_the_boss() {
-  next = advise(@run)
+  next = advise(@run) else return
   is_read = @run.ticks - @said_at_tick >= 2 * ticks_per_second
-  if Int(next) < Int(@boss_says) or (is_read and next != @boss_says) {
-    (@boss_says, @said_at_tick) = (next, @run.ticks)
-  }
+  if Int(next) < Int(@boss_says) or (is_read and next != @boss_says) { say(next) }
 }
+
+fn say(advice: Advice) { (@boss_says, @said_at_tick) = (advice, @run.ticks) }
