@@ -1,6 +1,6 @@
 // The runs in a logbook, and what they come to: each job's ranking and its record.
 import json { Json }
-import ../rules/record { Showing, against_record, may_hold_record, record_time }
+import ../rules/record { RecordComparison, against_record, may_hold_record, record_time }
 import ../rules/scoring { Score, ranked, stress_limit }
 import ../sim/jobs { Job }
 
@@ -11,11 +11,11 @@ pub data Logbook { entries: List<Entry> = [] }
 pub Logbook is Json
 
 // Returns how the run did against the record, as it stood before.
-pub fn Logbook.add(edit self, entry: Entry) -> Showing? {
+pub fn Logbook.add(edit self, entry: Entry) -> RecordComparison? {
   claim @entries == old @entries + [entry]
 
   // She's told that she has set a record just when it changes, and then it's this run's time.
-  spec is_told = result is some(showing) and showing.sets_record()
+  spec is_told = result is some(comparison) and comparison.sets_record()
   claim is_told == (record_in(@entries, entry.job) != record_in(old @entries, entry.job))
   claim if is_told { record_in(@entries, entry.job) == entry.score.seconds }
   claim every job: Job {
@@ -27,9 +27,9 @@ pub fn Logbook.add(edit self, entry: Entry) -> Showing? {
     result is none and record_in(@entries, entry.job) == record_in(old @entries, entry.job)
   }
 
-  showing = against_record(entry.score, scores_of(@entries, entry.job))
+  comparison = against_record(entry.score, scores_of(@entries, entry.job))
   @entries.push(entry)
-  showing
+  comparison
 }
 
 pub fn best_first(entries: [Entry], job: Job) -> List<Score> {

@@ -1,6 +1,6 @@
 // How the run went.
 import icons { Icon }
-import ../rules/record { Showing }
+import ../rules/record { RecordComparison }
 import ../rules/scoring { Outcome, stress_limit }
 import ../state/logbook
 import ../state/replay
@@ -16,8 +16,8 @@ table headline(is_calm: Bool, outcome: Outcome) -> Str {
   true  | :done       => "Calm and clean"
 }
 
-fn record_line(showing: Showing, seconds: Int) -> Text {
-  match showing {
+fn record_line(comparison: RecordComparison, seconds: Int) -> Text {
+  match comparison {
     :first => "Your first record for this mob."
     :quicker(was) => "New record, {clock(was - seconds)} quicker than your {clock(was)}."
     :equal => "That equals your record of {clock(seconds)}."
@@ -63,8 +63,8 @@ pub view Debrief() {
   } else if session.is_watching {
     <p>"That was the old hand’s run. Now see if you can match it."</p>
   }
-  if session.showing is some(showing) {
-    <p class="record">{record_line(showing, @score.seconds)}</p>
+  if session.record_comparison is some(comparison) {
+    <p class="record">{record_line(comparison, @score.seconds)}</p>
   }
   <Incidents/>
   <div class="actions">

@@ -7,30 +7,28 @@ pub spec fn may_hold_record(score: Score) -> Bool {
 
 fn is_calm_and_clean(score: Score) -> Bool { score.is_calm() and score.outcome() == :done }
 
-// The run that holds the record.
-pub fn holder(scores: [Score]) -> Score? {
+// In seconds.
+pub fn record_time(scores: [Score]) -> Int? {
   claim (result is none) == not scores.any(it => may_hold_record(it))
-  claim if result is some(best) { scores.has(best) and may_hold_record(best) }
+  claim if result is some(best) { scores.any(it => may_hold_record(it) and it.seconds == best) }
   claim every other in scores {
-    if result is some(best) and may_hold_record(other) { best.seconds <= other.seconds }
+    if result is some(best) and may_hold_record(other) { best <= other.seconds }
   }
 
-  scores.filter(is_calm_and_clean).min_by(it => it.seconds)
+  scores.filter(is_calm_and_clean).min_by(it => it.seconds)?.seconds
 }
 
-pub fn record_time(scores: [Score]) -> Int? { holder(scores)?.seconds }
-
 // How a run did against the record, whose time until then was `was`.
-pub type Showing = first | quicker(was: Int) | equal | slower(was: Int)
+pub type RecordComparison = first | quicker(was: Int) | equal | slower(was: Int)
 
-pub fn Showing.sets_record(self) -> Bool { self is :first | :quicker(_) }
+pub fn RecordComparison.sets_record(self) -> Bool { self is :first | :quicker(_) }
 
 // This is none for a run that isn't in the running.
-pub fn against_record(score: Score, earlier: [Score]) -> Showing? {
+pub fn against_record(score: Score, earlier: [Score]) -> RecordComparison? {
   spec before = record_time(earlier)
   claim (result is none) == not may_hold_record(score)
-  claim if result is some(showing) {
-    match showing {
+  claim if result is some(comparison) {
+    match comparison {
       :first => before is none
       :quicker(was) => before == was and score.seconds < was
       :equal => before == score.seconds
@@ -39,7 +37,7 @@ pub fn against_record(score: Score, earlier: [Score]) -> Showing? {
   }
 
   if not is_calm_and_clean(score) { return none }
-  best = holder(earlier) else return :first
-  if score.seconds == best.seconds { return :equal }
-  if score.seconds < best.seconds { :quicker(best.seconds) } else { :slower(best.seconds) }
+  best = record_time(earlier) else return :first
+  if score.seconds == best { return :equal }
+  if score.seconds < best { :quicker(best) } else { :slower(best) }
 }

@@ -2,7 +2,7 @@
 import storage
 import ../logbook/entries { Entry, best_first, record_in }
 import ../logbook/saved_text { read_whole, rescue }
-import ../rules/record { Showing }
+import ../rules/record { RecordComparison }
 import ../rules/scoring { Score }
 import ../sim/attempt { Attempt }
 import ../sim/jobs { Job }
@@ -30,7 +30,7 @@ task catch_up_on_opening { catch_up() }
 live other_tabs = storage.watch(key, on.outside_change: catch_up())
 
 // Returns how the run did against the record, as it stood in the newest saved logbook.
-pub fn enter(attempt: Attempt) -> Showing? {
+pub fn enter(attempt: Attempt) -> RecordComparison? {
   // Neither a practice nor the old hand's run ever gets here.
   proved require attempt.origin is :fresh
 

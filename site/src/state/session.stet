@@ -1,6 +1,6 @@
 // The run that's in the yards now, and the clock that drives it.
 import ../rules/gates { Gate }
-import ../rules/record { Showing }
+import ../rules/record { RecordComparison }
 import ../sim/advice { Advice, advise }
 import ../sim/attempt { Attempt }
 import ../sim/frame { Frame }
@@ -40,8 +40,8 @@ pub live place: Int? = if @is_entered {
 }
 
 // This is settled as a run is entered, so that no later run, in any tab, changes what she was told.
-var last_showing: Showing? = none
-pub live showing: Showing? = if @is_entered { @last_showing } else { none }
+var last_comparison: RecordComparison? = none
+pub live record_comparison: RecordComparison? = if @is_entered { @last_comparison } else { none }
 
 pub live is_her_turn = @phase != :finished and not @is_watching
 pub live takes_orders = @is_her_turn and @phase != :paused
@@ -86,7 +86,7 @@ pub fn pause() {
 pub fn finish() {
   if @phase == :finished { return }
   show_debrief()
-  if @is_entered { @last_showing = logbook.enter(@attempt) }
+  if @is_entered { @last_comparison = logbook.enter(@attempt) }
 }
 
 fn show_debrief() {
