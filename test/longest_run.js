@@ -57,7 +57,7 @@ async function main() {
 
   report["ms for a frame of five ticks"] = (250 * (performance.now() - start) / (now - from)).toFixed(1);
   if (find(".readout b").textContent != "20:00") throw Error("the run didn't last 20 minutes");
-  report["moments"] = document.querySelectorAll(".incidents li").length;
+  report["moments"] = document.querySelectorAll(".moments li").length;
   report["MB after the run"] = megabytes();
 
   const times = report["ms to take over, by tick"] = {};

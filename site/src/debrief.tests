@@ -53,7 +53,7 @@ test "a run that's finished before anything happens still has a debrief" {
   expect tab.is_visible("Start work")
 }
 
-test "the timeline shows the stress as it was, and scrubs to any moment" {
+test "the timeline shows the stress as it was, and scrubs to any instant" {
   tab = open_yards()
   charge_the_flock(tab)
   wait(15s)
@@ -69,19 +69,19 @@ test "the timeline shows the stress as it was, and scrubs to any moment" {
   expect place_of(tab, ".hand") == (180.0, 200.0)
 }
 
-test "a jam is replayed up to the moment that she pressed them on a shut gate" {
+test "a jam is replayed up to the instant that she pressed them on a shut gate" {
   tab = open_yards()
   charge_the_flock(tab)
   tab.click("Finish and count")
   expect tab.texts(css(".tally td")).join(",")
     == "Holding yard,0,0,Forcing pen,5,4,Race,0,0,Ewe pen,0,0,Lamb pen,0,0"
-  expect tab.texts(css(".incidents :is(time, b)")) == ["0:10", "Jam in the forcing pen"]
-  tab.click(css(".incidents button"))
+  expect tab.texts(css(".moments :is(time, b)")) == ["0:10", "Jam in the forcing pen"]
+  tab.click(css(".moments button"))
   expect tab.texts(css(".readout b")) == ["0:07"] and tab.count(css(".spotlight")) == 0
   wait(10s)
   expect tab.texts(css(".readout b")) == ["0:10"]
   expect tab.attribute(css(".span"), "x") == tab.value("Replay position")
-  expect tab.has_text(css(".incidents p"), "with a shut gate ahead of her")
+  expect tab.has_text(css(".moments p"), "with a shut gate ahead of her")
   expect tab.has_text(css(".spotlight"), "with nowhere to go")
   expect tab.attribute(css(".shut-gate"), "d") == "M1900 705L1900 795"
 
@@ -94,7 +94,7 @@ test "a replay that's paused on its way to a moment keeps it, and one that's mov
   tab = open_yards()
   charge_the_flock(tab)
   tab.click("Finish and count")
-  tab.click(css(".incidents button", showing: "Jam"))
+  tab.click(css(".moments button", showing: "Jam"))
   wait(1s)
   tab.click("Pause the replay")
   paused_at = tab.value("Replay position")
@@ -111,7 +111,7 @@ test "a replay that's paused on its way to a moment keeps it, and one that's mov
   expect tab.count(css(".subject")) == 0 and not tab.is_visible("Try it again")
 }
 
-// Replays an incident, and returns what she's told after how far off she stood.
+// Replays a moment, and returns what she's told after how far off she stood.
 fn cause_told(tab: BrowserTab, number: Int) -> Text {
   driving.replay_moment(tab, number)
   (x, y) = ringed_place(tab)
@@ -120,7 +120,7 @@ fn cause_told(tab: BrowserTab, number: Int) -> Text {
   [kind] = ["ewe", "lamb"].filter(
     it => tab.count(css(".sheep.{it}[transform='translate({x} {y})']")) == 1
   ) else panic("the ring isn't on a sheep")
-  told = tab.texts(css(".incidents p")).join("")
+  told = tab.texts(css(".moments p")).join("")
   stood = "You stood {meters.to_fixed(1)} m from this {kind}, "
   expect told.starts_with(stood)
   told.replace(stood, "")
@@ -158,7 +158,7 @@ test "a turnback shows her ahead of the shoulder, and is gone from the next run"
   tab = open_yards()
   driving.head_off_the_race(tab)
   tab.click("Finish and count")
-  expect tab.texts(css(".incidents b")) == ["Turnback in the race"]
+  expect tab.texts(css(".moments b")) == ["Turnback in the race"]
   expect cause_told(tab, 1)
     == "ahead of her shoulder, so she turned back. Stay behind that line to send her on."
   (hand, ewe) = (place_of(tab, ".hand"), place_of(tab, ".sheep[data-tag='9']"))
@@ -172,7 +172,7 @@ test "a turnback shows her ahead of the shoulder, and is gone from the next run"
   expect tab.attribute(css(".behind"), "d") == "M0-370A370 370 0 0 0 0 370"
   expect tab.texts(css(".spotlight text")) == ["{meters.to_fixed(1)} m, ahead of her shoulder"]
 
-  tab.click(css(".incidents li > button"))
+  tab.click(css(".moments li > button"))
   tab.click("Back to the yards")
   tab.click("Start work")
   wait(1s)
@@ -203,7 +203,7 @@ test "a flock that has settled again still counts its peak" {
   expect tab.count(css(".stress-limit[d^='M0 30h']")) == 1
 
   // The jam lasts from 0:11 until she has backed away at 0:29, and adds 10% a second.
-  expect tab.texts(css(".incidents small")) == ["3 sheep, 18 s", "A ewe was jammed"]
+  expect tab.texts(css(".moments small")) == ["3 sheep, 18 s", "A ewe was jammed"]
   tab.click("100% at 0:19")
   expect tab.texts(css(".readout > *")) == ["0:19", "Stress 100%"]
 }

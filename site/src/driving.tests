@@ -63,7 +63,7 @@ pub fn figures(tab: BrowserTab) -> List<Text> { tab.texts(css(".figures dd")) }
 pub fn pen_counts(tab: BrowserTab) -> List<Text> { tab.texts(css(".pen-count")) }
 
 // The title of each moment in the debrief.
-pub fn moments(tab: BrowserTab) -> List<Text> { tab.texts(css(".incidents b")) }
+pub fn moments(tab: BrowserTab) -> List<Text> { tab.texts(css(".moments b")) }
 
 fn is_at_the_debrief(tab: BrowserTab) -> Bool { tab.count(css(".timeline")) == 1 }
 
@@ -85,7 +85,7 @@ pub fn watch_the_old_hand(tab: BrowserTab) {
 
 // Replays the moment that has this number, until the replay stops on it.
 pub fn replay_moment(tab: BrowserTab, number: Int) {
-  tab.click(css(".incidents li:nth-child({number}) > button"))
+  tab.click(css(".moments li:nth-child({number}) > button"))
   wait(4s)
 }
 

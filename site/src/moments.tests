@@ -20,7 +20,7 @@ test "each sheep who's sent the wrong way at the sorting gate has a moment of he
   tab.click("Finish and count")
   expect figures(tab)[..2] == ["{9 - count} of 9", "{count}"]
   expect moments(tab) == List.filled(count, Text(title))
-  expect tab.texts(css(".incidents small")).all(it => it == "By the sorting gate")
+  expect tab.texts(css(".moments small")).all(it => it == "By the sorting gate")
   expect tab.count(css(".all-clear")) == 0 and tab.count(css(".span.wrong-pen")) == count
 
   var tags = Set<Text>()
@@ -29,7 +29,7 @@ test "each sheep who's sent the wrong way at the sorting gate has a moment of he
     expect tags.add(ringed_tag(tab, kind))
     expect tab.count(css(".stray")) == number
     expect tab.attribute(css(".span:nth-child({number})"), "x") == tab.value("Replay position")
-    expect tab.texts(css(".incidents p")).join("")
+    expect tab.texts(css(".moments p")).join("")
       == "You let this {kind} in by the sorting gate. "
         + "Next time, swing it to the {kind} pen before she reaches it."
     expect tab.texts(css(".spotlight text")) == ["In by the sorting gate"]
@@ -46,7 +46,7 @@ test "a lamb who wavers at the sorting gate has just one moment" {
   wait(20.2s)
   tab.click("Finish and count")
   expect tab.texts(css(".readout b")) == ["0:30"]
-  expect tab.texts(css(".incidents .wrong-pen")) == ["0:15 Lamb in the ewe pen By the sorting gate"]
+  expect tab.texts(css(".moments .wrong-pen")) == ["0:15 Lamb in the ewe pen By the sorting gate"]
 }
 
 fn drive_through_the_ewe_return(tab: BrowserTab) {
@@ -61,7 +61,7 @@ test "lambs who are driven through the ewe return are put down to that gate" {
   expect figures(tab)[..2] == ["5 of 9", "4"]
 
   // One of the mob jams on the way, between the first lamb and the second.
-  expect tab.texts(css(".incidents li")) == [
+  expect tab.texts(css(".moments li")) == [
     "0:10 Lamb in the ewe pen By the ewe return",
     "0:11 Jam in the holding yard 1 sheep, 1 s",
     "0:14 Lamb in the ewe pen By the ewe return",
@@ -70,7 +70,7 @@ test "lambs who are driven through the ewe return are put down to that gate" {
   ]
 
   replay_moment(tab, 1)
-  expect tab.texts(css(".incidents p")).join("")
+  expect tab.texts(css(".moments p")).join("")
     == "You let this lamb in by the ewe return. "
       + "Next time, open it only to bring a stray out, and shut it behind her."
   expect tab.texts(css(".spotlight text")) == ["In by the ewe return"]
@@ -82,13 +82,13 @@ test "ewes who come in by the lamb return have their moments, in a run that's le
   walk_route(tab, "rrrd.d.d.d.d.d.d.l.d.r.d.r.r.r.....")
   tab.click("Finish and count")
   expect tab.is_visible("Calm, but unfinished") and figures(tab) == ["4 of 9", "2", "0:17"]
-  expect tab.texts(css(".incidents .wrong-pen")) == [
+  expect tab.texts(css(".moments .wrong-pen")) == [
     "0:11 Ewe in the lamb pen By the lamb return",
     "0:13 Ewe in the lamb pen By the lamb return",
   ]
 
   replay_moment(tab, 1)
-  expect tab.texts(css(".incidents p")).join("")
+  expect tab.texts(css(".moments p")).join("")
     == "You let this ewe in by the lamb return. "
       + "Next time, open it only to bring a stray out, and shut it behind her."
 }
@@ -111,7 +111,7 @@ test "a lamb who's brought round to her own pen keeps her moment, which is marke
 
   (x, y) = driving.place_of(tab, ".sheep[data-tag='7']")
   expect x > 2000 and y > 750
-  tab.click(css(".incidents button", showing: "Put right"))
+  tab.click(css(".moments button", showing: "Put right"))
   wait(4s)
   expect ringed_tag(tab, "lamb") == "7"
 }
@@ -132,7 +132,7 @@ fn plight_told(tab: BrowserTab) -> Text {
   meters = ((hand.0 - x).hypot(hand.1 - y) / 100).to_fixed(1)
   plight = tab.texts(css(".spotlight text")).join("").replace("{meters} m, and ", "")
   expect tab.texts(css(".over-limit small")) == ["A {kind} was {plight}"]
-  expect tab.texts(css(".incidents p")).join("")
+  expect tab.texts(css(".moments p")).join("")
     == "You stood {meters} m from this {kind}, the most frightened of them, and she was {plight}. "
       + "Step back before the stress passes 70%."
   plight
@@ -143,7 +143,7 @@ test "a chase that jams nobody still has a moment, for going over the limit" {
   driving.chase_one(tab)
   tab.click("Finish and count")
   expect tab.is_visible("Too rough") and tab.count(css(".all-clear")) == 0
-  expect tab.texts(css(".incidents :is(time, b)")) == ["0:06", "Over the limit"]
+  expect tab.texts(css(".moments :is(time, b)")) == ["0:06", "Over the limit"]
   expect plight_told(tab) == "simply crowded"
 }
 

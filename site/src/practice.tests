@@ -74,7 +74,7 @@ test "a practice that's taken over after the stress went over the limit is still
   expect tab.is_visible("Stress 0%")
   tab.click("Finish and count")
   expect tab.is_visible("Too rough")
-  expect tab.texts(css(".incidents :is(time, b)")) == ["0:06", "Over the limit"]
+  expect tab.texts(css(".moments :is(time, b)")) == ["0:06", "Over the limit"]
 }
 
 test "a practice waits, with the hand standing still, until she starts it, walks or works a gate" {
@@ -130,11 +130,11 @@ test "a jam that was under way is only as long and as big as it was when she too
   driving.charge_the_flock(tab)
   wait(8s)
   tab.click("Finish and count")
-  expect tab.texts(css(".incidents small")) == ["3 sheep, 11 s", "A ewe was jammed"]
+  expect tab.texts(css(".moments small")) == ["3 sheep, 11 s", "A ewe was jammed"]
   replay_moment(tab, 1)
   tab.click("Take over from here")
   tab.click("Finish and count")
-  expect tab.texts(css(".incidents small")) == ["1 sheep, 1 s"]
+  expect tab.texts(css(".moments small")) == ["1 sheep, 1 s"]
   expect tab.is_visible("Calm, but unfinished")
 }
 
@@ -168,7 +168,7 @@ test "in a practice of the old hand's run, each moment names whoever had the con
   expect moments(tab)[0] == "Turnback in the holding yard" and moments(tab)[1].starts_with("Jam")
   for (number, worker) in [(1, "The old hand stood "), (2, "You stood ")] {
     replay_moment(tab, number)
-    expect tab.texts(css(".incidents p")).join("").starts_with(worker)
+    expect tab.texts(css(".moments p")).join("").starts_with(worker)
   }
 
   expect tab.stored(:local, "logbook") is none
@@ -271,7 +271,7 @@ fn tab_to(tab: BrowserTab, target: Str) {
 
 test "a practice can be had by the keyboard alone" {
   tab = after_a_chase()
-  for control in [css(".incidents li > button"), "Try it again", "Start the clock"] {
+  for control in [css(".moments li > button"), "Try it again", "Start the clock"] {
     tab_to(tab, control)
     tab.press("enter")
   }

@@ -58,9 +58,9 @@ test "nothing that the old hand did is put down to the player who watched it" {
   for job in Job.all {
     tab.click(job.title)
     watch_the_old_hand(tab)
-    for number in 1..=tab.count(css(".incidents li")) {
-      tab.click(css(".incidents li:nth-child({number}) button"))
-      told.append(tab.texts(css(".incidents p")))
+    for number in 1..=tab.count(css(".moments li")) {
+      tab.click(css(".moments li:nth-child({number}) button"))
+      told.append(tab.texts(css(".moments p")))
       expect not tab.has_text(css("main"), "You ")
     }
 

@@ -49,7 +49,7 @@ test "a short window shows the meter while she works, and the yards while a mome
   charge_the_flock(tab)
   tab.click("Finish and count")
   wait(1s)
-  tab.click(css(".incidents button", showing: "Jam in the forcing pen"))
+  tab.click(css(".moments button", showing: "Jam in the forcing pen"))
   wait(1s)
   expect_in_sight(tab, whole_window(size), [yards])
   wait(3s)
@@ -92,7 +92,7 @@ test "in any window, picking a moment shows all of the yards, however far she ha
 
     // The second moment is picked twice, the last time with the page scrolled to its foot.
     for number in [1, 2] {
-      tab.press_in(css(".incidents li:nth-child({number}) > button"), "enter")
+      tab.press_in(css(".moments li:nth-child({number}) > button"), "enter")
       wait(600ms)
       expect_in_sight(tab, whole_window(size), [yards, "Try it again"])
     }
@@ -167,7 +167,7 @@ test "on an upright phone, each step of a practice comes into sight and fits the
   size = (390, 750)
   tab = after_a_chase()
   tab.resize(size.0, size.1)
-  tab.tap(css(".incidents li > button"))
+  tab.tap(css(".moments li > button"))
   wait(1s)
   expect_in_sight(tab, below_the_stage(tab, size), ["Try it again"])
   tab.tap("Try it again")

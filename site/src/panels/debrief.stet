@@ -5,7 +5,7 @@ import ../rules/scoring { Outcome, stress_limit }
 import ../state/logbook
 import ../state/replay
 import ../state/session
-import ./incidents { Incidents }
+import ./moment_list { MomentList }
 import ./practice { BackToOriginal, Comparison }
 import ./words { clock, clock_at }
 
@@ -66,7 +66,7 @@ pub view Debrief() {
   if session.record_comparison is some(comparison) {
     <p class="record">{record_line(comparison, @score.seconds)}</p>
   }
-  <Incidents/>
+  <MomentList/>
   <div class="actions">
     <BackToOriginal/>
     <button class="primary" on.click={session.prepare(session.job)}>

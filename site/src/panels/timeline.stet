@@ -17,7 +17,7 @@ pub view Timeline() {
     </button>
     <div class="chart">
       <StressChart/>
-      <IncidentSpans/>
+      <MomentSpans/>
       <small style.bottom="{stress_limit}%">"Stress limit"</small>
       if session.attempt.origin is :practice(from, _) { <TakeoverMark tick={from}/> }
       <input
@@ -60,16 +60,16 @@ table span_top(mistake: Mistake) -> Int {
   :over_limit   => 100 - stress_limit - 5
 }
 
-view IncidentSpans() {
+view MomentSpans() {
   live ticks = replay.film.frames.size
 
   <svg viewBox="0 0 {@ticks} 100" preserveAspectRatio="none" aria-hidden="true">
-    for index, incident in replay.film.incidents key index {
-      width = max(incident.last_tick - incident.first_tick, @ticks / 150) + 1
+    for index, moment in replay.film.moments key index {
+      width = max(moment.last_tick - moment.first_tick, @ticks / 150) + 1
       <rect
-        class="span {mistake_class(incident.mistake)}"
-        x={incident.first_tick}
-        y={span_top(incident.mistake)}
+        class="span {mistake_class(moment.mistake)}"
+        x={moment.first_tick}
+        y={span_top(moment.mistake)}
         width={width}
         height="10"
       />

@@ -1,4 +1,4 @@
-// The yards as they were at some moment of a finished run.
+// The yards as they were at some instant of a finished run.
 import ../state/replay
 import ../state/session
 import ./scene { Scene }
@@ -17,7 +17,7 @@ pub view ReplayBoard() {
       flight_zone={session.job.flight_zone}
       is_shaded={replay.spotlit is not none}
     >
-      if replay.spotlit is some(incident) { <Spotlight incident={incident}/> }
+      if replay.spotlit is some(moment) { <Spotlight moment={moment}/> }
     </Scene>
   </svg>
 }

@@ -1,4 +1,4 @@
-// One moment in the yards, to go inside an <svg>. Its children go over all but the counts, and if
+// One instant in the yards, to go inside an <svg>. Its children go over all but the counts, and if
 // they shade it, the pens' names.
 import ../rules/gates { Gate }
 import ../rules/plan { Pen }

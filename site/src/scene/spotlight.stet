@@ -1,5 +1,5 @@
-// Marks up the moment that an incident began: who it was, where the hand stood, and what was wrong.
-import ../sim/film { Incident }
+// Marks up the instant that a moment began: who it was, where the hand stood, and what was wrong.
+import ../sim/film { Moment }
 import ../sim/frame { Figure }
 import ../sim/ground { Vec, direction, distance, eastward }
 import ../sim/pens { way_out }
@@ -7,33 +7,33 @@ import ../sim/sheep { shoulder }
 import ./signs { touches_a_sign }
 import ./units { cm, degrees, picture_height, picture_width }
 
-pub view Spotlight(incident: Incident) {
-  (sheep, hand) = (incident.sheep, incident.hand)
+pub view Spotlight(moment: Moment) {
+  (sheep, hand) = (moment.sheep, moment.hand)
   center = shoulder(sheep.at, sheep.heading)
 
   <g class="spotlight">
     // A very thick ring dims everything but the 3.7 meters inside it.
     <circle class="shade" cx={cm(center.x)} cy={cm(center.y)} r="1870" stroke-width="3000"/>
-    match incident.mistake {
+    match moment.mistake {
       :turnback => <ShoulderLine sheep={sheep}/>
-      :jam(_) => <Blockage incident={incident}/>
+      :jam(_) => <Blockage moment={moment}/>
       :wrong_pen(_) | :over_limit => {}
     }
-    if incident.mistake is not :wrong_pen(_) {
+    if moment.mistake is not :wrong_pen(_) {
       <path class="range" d="M{cm(hand.x)} {cm(hand.y)}L{cm(sheep.at.x)} {cm(sheep.at.y)}"/>
     }
     <circle class="subject" cx={cm(sheep.at.x)} cy={cm(sheep.at.y)} r="68"/>
-    <Caption near={center}>{caption(incident)}</Caption>
+    <Caption near={center}>{caption(moment)}</Caption>
   </g>
 }
 
-fn caption(incident: Incident) -> Text {
-  range = "{distance(incident.sheep.at, incident.hand).to_fixed(1)} m"
-  match incident.mistake {
+fn caption(moment: Moment) -> Text {
+  range = "{distance(moment.sheep.at, moment.hand).to_fixed(1)} m"
+  match moment.mistake {
     :turnback => "{range}, ahead of her shoulder"
     :jam(_) => "{range}, with nowhere to go"
     :wrong_pen(gate) => "In by the {gate.title.lower_ascii()}"
-    :over_limit => "{range}, and {incident.sheep.plight()}"
+    :over_limit => "{range}, and {moment.sheep.plight()}"
   }
 }
 
@@ -48,14 +48,14 @@ view ShoulderLine(sheep: Figure) {
 }
 
 // An arrow shows the way that she was being sent, and a bar that she couldn't go.
-view Blockage(incident: Incident) {
-  sheep = incident.sheep
-  sent = if sheep.pen == :race { eastward } else { direction(incident.hand, sheep.at) }
+view Blockage(moment: Moment) {
+  sheep = moment.sheep
+  sent = if sheep.pen == :race { eastward } else { direction(moment.hand, sheep.at) }
 
   <g transform="translate({cm(sheep.at.x)} {cm(sheep.at.y)}) rotate({degrees(sent)})">
     <path class="blocked" d="M75 0h70m-28-28l28 28l-28 28M170-55v110"/>
   </g>
-  if incident.mistake == :jam(:shut_gate) {
+  if moment.mistake == :jam(:shut_gate) {
     leaf = way_out(sheep.pen).gate.leaf(0)
     <path
       class="blocked shut-gate"

@@ -82,10 +82,10 @@ spec fn is_filmed(run: Run, frames: [Frame]) -> Bool {
 
 // Every rough run, and every sheep who's in the wrong pen, has a moment in the debrief.
 pub proof fn no_mistake_is_missed(attempt: Attempt) {
-  claim attempt.run.score().is_calm() or has_over_limit(attempt.film.incidents)
+  claim attempt.run.score().is_calm() or has_over_limit(attempt.film.moments)
   claim every i, animal in attempt.run.yards.animals {
     if judge(animal) == :wrong {
-      has_wrong_pen(attempt.film.incidents, attempt.run.flock[i].tag)
+      has_wrong_pen(attempt.film.moments, attempt.run.flock[i].tag)
     }
   }
 }

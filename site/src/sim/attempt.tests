@@ -28,7 +28,7 @@ test "taking over at any tick has the whole run and film just as they were, and 
   (job, seed) = (each(Job.all), each(0..3))
   var whole = Attempt(Run(job))
   blunder_until(edit whole, seed, 400)
-  expect whole.film.incidents.any(it => it.last_tick > it.first_tick) and whole.run.stress.peak > 70
+  expect whole.film.moments.any(it => it.last_tick > it.first_tick) and whole.run.stress.peak > 70
 
   var earlier = Attempt(Run(job))
   for tick in 0..=400 {

@@ -6,47 +6,45 @@ import ./frame { Figure, Frame }
 import ./ground { Vec, ticks_per_second }
 import ./sheep { Obstacle }
 
-// Trouble that comes back to the same pen or sheep this soon is part of the same incident, and so
+// Trouble that comes back to the same pen or sheep this soon is part of the same moment, and so
 // is stress that goes back over the limit, whichever sheep's it is, and a sheep's going back into
 // the wrong pen.
 const lull_ticks = 2 * ticks_per_second
 
 pub type Mistake = turnback | jam(Obstacle) | wrong_pen(by: Gate) | over_limit
 
-pub data Incident {
+pub data Moment {
   mistake: Mistake,
   first_tick: Int,
   last_tick: Int,
-  // The first sheep that it happened to, and where the hand stood at that moment.
+  // The first sheep that it happened to, and where the hand stood just then.
   sheep: Figure,
   hand: Vec,
   // The tag of every sheep that it happened to.
   tags: Set<Int>,
 }
 
-pub type Film { pub readonly frames: List<Frame>, pub readonly incidents: List<Incident> }
+pub type Film { pub readonly frames: List<Frame>, pub readonly moments: List<Moment> }
   claim @frames.size > 0
-  // If the stress goes over the limit, or a sheep is ever in the wrong pen, there's an incident.
+  // If the stress goes over the limit, or a sheep is ever in the wrong pen, there's a moment.
   claim every tick in 1..@frames.size {
-    if @frames[tick].stress > stress_limit { has_over_limit(@incidents) }
+    if @frames[tick].stress > stress_limit { has_over_limit(@moments) }
   }
   claim every frame in @frames {
     every i, sheep in frame.figures {
-      if sheep.is_stray() and not @frames[0].has_stray() { has_wrong_pen(@incidents, i + 1) }
+      if sheep.is_stray() and not @frames[0].has_stray() { has_wrong_pen(@moments, i + 1) }
     }
   }
 
-pub spec fn has_over_limit(incidents: [Incident]) -> Bool {
-  any incident in incidents { incident.mistake == :over_limit }
+pub spec fn has_over_limit(moments: [Moment]) -> Bool {
+  any moment in moments { moment.mistake == :over_limit }
 }
 
-pub spec fn has_wrong_pen(incidents: [Incident], tag: Int) -> Bool {
-  any incident in incidents {
-    incident.mistake is :wrong_pen(_) and incident.sheep.tag == tag
-  }
+pub spec fn has_wrong_pen(moments: [Moment], tag: Int) -> Bool {
+  any moment in moments { moment.mistake is :wrong_pen(_) and moment.sheep.tag == tag }
 }
 
-pub fn Film.new(take first: Frame) -> Film { Film { frames: [first], incidents: [] } }
+pub fn Film.new(take first: Frame) -> Film { Film { frames: [first], moments: [] } }
 
 pub fn Film.last_tick(self) -> Int { @frames.size - 1 }
 
@@ -56,28 +54,28 @@ pub fn Film.record(edit self, take frame: Frame) {
   (tick, hand) = (@frames.size, frame.hand.at)
   for index, sheep in frame.figures {
     invariant every tag: Int {
-      if has_wrong_pen(old @incidents, tag) { has_wrong_pen(@incidents, tag) }
+      if has_wrong_pen(old @moments, tag) { has_wrong_pen(@moments, tag) }
     }
 
     invariant every i, done in frame.figures[..index] {
-      if done.is_stray() and not @frames[0].has_stray() { has_wrong_pen(@incidents, i + 1) }
+      if done.is_stray() and not @frames[0].has_stray() { has_wrong_pen(@moments, i + 1) }
     }
 
     match sheep.trouble {
-      some(:turnback) => note(edit @incidents, :turnback, sheep, hand, tick)
-      some(:jam(obstacle)) => note(edit @incidents, :jam(obstacle), sheep, hand, tick)
+      some(:turnback) => note(edit @moments, :turnback, sheep, hand, tick)
+      some(:jam(obstacle)) => note(edit @moments, :jam(obstacle), sheep, hand, tick)
       some(:balk) | none => {}
     }
 
     if sheep.is_stray() and not was_lately_astray(@frames, index) {
       before = @frames[tick - 1].figures[index]
-      @incidents.push(begun(:wrong_pen(way_in(before.pen, sheep.pen)), sheep, hand, tick))
+      @moments.push(begun(:wrong_pen(way_in(before.pen, sheep.pen)), sheep, hand, tick))
     }
   }
 
   if frame.stress > stress_limit {
     sheep = frame.figures.max_by(it => it.fright) else panic("the stress is some sheep's fright")
-    note(edit @incidents, :over_limit, sheep, hand, tick)
+    note(edit @moments, :over_limit, sheep, hand, tick)
   }
 
   @frames.push(frame)
@@ -87,7 +85,7 @@ fn was_lately_astray(frames: [Frame], index: Int) -> Bool {
   frames[max(0, frames.size - lull_ticks)..].any(frame => frame.figures[index].is_stray())
 }
 
-// The film as it was at this tick. It's shot again, so that no incident has any of what came later.
+// The film as it was at this tick. It's shot again, so that no moment has any of what came later.
 pub fn Film.up_to(self, tick: Int) -> Film {
   claim identical(result.frames[..], @frames[..=tick])
 
@@ -103,29 +101,29 @@ table way_in(from: Pen, to: Pen) -> Gate {
   else              => :sorting
 }
 
-fn begun(mistake: Mistake, sheep: Figure, hand: Vec, tick: Int) -> Incident {
-  Incident { mistake, first_tick: tick, last_tick: tick, sheep, hand, tags: Set.of([sheep.tag]) }
+fn begun(mistake: Mistake, sheep: Figure, hand: Vec, tick: Int) -> Moment {
+  Moment { mistake, first_tick: tick, last_tick: tick, sheep, hand, tags: Set.of([sheep.tag]) }
 }
 
-fn note(edit incidents: List<Incident>, mistake: Mistake, sheep: Figure, hand: Vec, tick: Int) {
-  ongoing = incidents.find_last_where(it => {
+fn note(edit moments: List<Moment>, mistake: Mistake, sheep: Figure, hand: Vec, tick: Int) {
+  ongoing = moments.find_last_where(it => {
     is_same_mob = mistake == :over_limit or it.sheep.pen == sheep.pen or it.tags.has(sheep.tag)
     it.mistake == mistake and is_same_mob and tick - it.last_tick <= lull_ticks
   })
 
   if ongoing is some(index) {
-    incidents[index].last_tick = tick
-    _ = incidents[index].tags.add(sheep.tag)
+    moments[index].last_tick = tick
+    _ = moments[index].tags.add(sheep.tag)
   } else {
-    incidents.push(begun(mistake, sheep, hand, tick))
+    moments.push(begun(mistake, sheep, hand, tick))
   }
 }
 
 // Whether this was a sheep going into the wrong pen, and she ends the film in her own.
-pub fn Film.is_put_right(self, incident: Incident) -> Bool {
-  incident.mistake is :wrong_pen(_)
+pub fn Film.is_put_right(self, moment: Moment) -> Bool {
+  moment.mistake is :wrong_pen(_)
     and @frames[@last_tick()].figures.any(
-      it => it.tag == incident.sheep.tag and it.pen == it.kind.home
+      it => it.tag == moment.sheep.tag and it.pen == it.kind.home
     )
 }
 

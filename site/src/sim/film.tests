@@ -11,11 +11,11 @@ fn shoot(edit film: Film, edit run: Run, seconds: Int) {
   }
 }
 
-test "a jam is one incident until she steps back, and another when she steps in again" {
+test "a jam is one moment until she steps back, and another when she steps in again" {
   var run = ewes_at([(18.0, 7.5), (16.9, 7.5)], hand: (16.5, 8.6))
   var film = Film(run.frame())
   shoot(edit film, edit run, 5)
-  [jam, fright] = film.incidents else panic("there should be just two")
+  [jam, fright] = film.moments else panic("there should be just two")
   expect jam.mistake == :jam(:shut_gate) and jam.tags.size == 2 and fright.mistake == :over_limit
   expect (jam.first_tick, jam.last_tick) == (24, 100)
 
@@ -24,27 +24,27 @@ test "a jam is one incident until she steps back, and another when she steps in 
     shoot(edit film, edit run, 4)
   }
 
-  jams = film.incidents.filter(it => it.mistake != :over_limit)
+  jams = film.moments.filter(it => it.mistake != :over_limit)
   expect jams.map(it => it.first_tick / ticks_per_second) == [1, 11]
   expect film.frames[film.tensest_tick()].stress == run.stress.peak
   expect film.stress_outline(7).max() == Int(run.stress.peak) and film.stress_outline(7).size == 7
 }
 
-test "jams in two pens at once are two incidents" {
+test "jams in two pens at once are two moments" {
   run = ewes_at([(25.6, 7.0), (25.6, 8.0), (24.6, 7.0)])
   var film = Film(run.frame())
   jammed = run.flock.map(it => Sheep { ..it, trouble: Trouble.jam(:fence) })
   film.record(Frame(run.yards, jammed, run.hand, 0))
-  expect film.incidents.map(it => (it.sheep.pen, it.mistake, it.tags.size))
+  expect film.moments.map(it => (it.sheep.pen, it.mistake, it.tags.size))
     == [(:ewes, :jam(:fence), 2), (:lambs, :jam(:fence), 1)]
 }
 
-test "a turnback keeps the moment at which she stood ahead of the shoulder" {
+test "a turnback keeps the instant at which she stood ahead of the shoulder" {
   var run = ewes_at([(17.0, 7.5)], hand: (18.0, 9.0))
   open(edit run, [:race])
   var film = Film(run.frame())
   shoot(edit film, edit run, 3)
-  [turnback] = film.incidents else panic("there should be just one")
+  [turnback] = film.moments else panic("there should be just one")
   expect turnback.mistake == :turnback and turnback.hand == vec2(18.0, 9.0)
   expect turnback.hand.x > shoulder(turnback.sheep.at, turnback.sheep.heading).x
   expect film.frames[turnback.first_tick].figures == [turnback.sheep]
@@ -89,7 +89,7 @@ test "a ewe who's back in the lamb pen within two seconds has one moment, with i
   gap = each(2, 40, 41)
   pens = List.filled(60, Pen.lambs) + List.filled(gap - 1, Pen.race) + [Pen.lambs]
   film = film_of_pens(ewes_at([(5.0, 7.0)]), pens)
-  moments = film.incidents.map(it => (it.first_tick, it.mistake))
+  moments = film.moments.map(it => (it.first_tick, it.mistake))
   expect moments[0] == (1, :wrong_pen(:lamb_return))
   expect if gap <= 40 { moments.size == 1 } else { moments[1..] == [(101, :wrong_pen(:sorting))] }
 }
@@ -107,13 +107,13 @@ test "two ewes who go into the lamb pen together or in turn never share a moment
     film.record(Frame(run.yards, flock, run.hand, 0))
   }
 
-  expect film.incidents.map(it => (it.first_tick, it.sheep.tag)) == [(1, 1), (second_tick, 2)]
+  expect film.moments.map(it => (it.first_tick, it.sheep.tag)) == [(1, 1), (second_tick, 2)]
 }
 
 test "a stray is put right only if she ends in her own pen" {
   last = each(Pen.all)
   film = film_of_pens(ewes_at([(5.0, 7.0)]), [:lambs, :race, :ewes, :race, last])
-  expect film.is_put_right(film.incidents[0]) == (last == :ewes)
+  expect film.is_put_right(film.moments[0]) == (last == :ewes)
 }
 
 // Records a tick in which the sheep of this run are as frightened as this.
@@ -128,7 +128,7 @@ test "stress is over the limit from 71%, as it's shown" {
   run = ewes_at([(5.0, 7.0)])
   var film = Film(run.frame())
   frighten(edit film, run, [fright])
-  expect film.incidents.size == count
+  expect film.moments.size == count
 }
 
 test "stress that's over again within two seconds is the same moment, even in another pen" {
@@ -140,5 +140,5 @@ test "stress that's over again within two seconds is the same moment, even in an
   frighten(edit film, run, [0.708, 0.712, 0.0])
   for _ in 1..gap { frighten(edit film, run, [0.7, 0.7, 0.7]) }
   frighten(edit film, run, [0.0, 0.0, 0.8])
-  expect film.incidents.map(it => (it.first_tick, it.sheep.tag)) == moments
+  expect film.moments.map(it => (it.first_tick, it.sheep.tag)) == moments
 }

@@ -1,4 +1,4 @@
-// All that's needed to draw one moment of a run.
+// All that's needed to draw one instant of a run.
 import ../rules/gates { Gate }
 import ../rules/plan { Pen }
 import ../rules/scoring { Percent }

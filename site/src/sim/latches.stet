@@ -1,4 +1,4 @@
-// How the hand has set each gate. A leaf takes a moment to get there, and waits if a sheep is in
+// How the hand has set each gate. A leaf takes a while to get there, and waits if a sheep is in
 // its way.
 import ../rules/gates { Gate, Notch, last_notch }
 import ../rules/yards { Kind, Yards }

@@ -17,8 +17,8 @@ test "whenever the debrief says that she was ahead of a shoulder, she was" {
   set_time_limit(120s)
   var run = Run(each(Job.all))
   film = run_amok(edit run, u32(each(0..15)), [:yard, :race])
-  for incident in film.incidents.filter(it => it.mistake == :turnback) {
-    expect (incident.hand - incident.sheep.at).dot(incident.sheep.heading) > 0.25
+  for moment in film.moments.filter(it => it.mistake == :turnback) {
+    expect (moment.hand - moment.sheep.at).dot(moment.sheep.heading) > 0.25
   }
 }
 
@@ -43,10 +43,10 @@ fn huddle_round(sheep: Figure, frame: Frame) -> List<Figure> {
 
 // Expects every jam to be of sheep who had nowhere to go, and returns what each was blamed on.
 fn check_jams(film: Film, job: Job) -> List<Obstacle> {
-  film.incidents.filter_map(incident => {
-    :jam(obstacle) = incident.mistake else return none
-    (frame, jammed) = (film.frames[incident.first_tick], incident.sheep)
-    expect incident.hand == frame.hand.at and distance(frame.hand.at, jammed.at) < job.flight_zone
+  film.moments.filter_map(moment => {
+    :jam(obstacle) = moment.mistake else return none
+    (frame, jammed) = (film.frames[moment.first_tick], moment.sheep)
+    expect moment.hand == frame.hand.at and distance(frame.hand.at, jammed.at) < job.flight_zone
 
     huddle = huddle_round(jammed, frame)
     rails = plan.fences + Gate.all.map(gate => leaf_in(frame, gate))
@@ -127,7 +127,7 @@ test "the debrief leaves out no jam or turnback, of any sheep in any pen" {
     for tick, frame in film.frames[1..] {
       for figure in frame.figures.filter(it => it.trouble is some(:jam(_) | :turnback)) {
         _ = troubled_pens.add(figure.pen)
-        expect film.incidents.any(it => {
+        expect film.moments.any(it => {
           is_alike = match it.mistake {
             :turnback => figure.trouble == :turnback
             :jam(obstacle) => figure.trouble == :jam(obstacle)
@@ -193,11 +193,11 @@ test "the debrief has each wrong pen and each time over the limit, in order, and
     var run = if seed < 30 { Run(Job.all[seed % 3]) } else { at_the_wrong_returns() }
     if seed < 30 { hand_over(edit run, seed) }
     film = run_amok(edit run, u32(seed), Gate.all)
-    listed = film.incidents.filter(it => it.mistake is :wrong_pen(_) | :over_limit)
+    listed = film.moments.filter(it => it.mistake is :wrong_pen(_) | :over_limit)
     expect listed.map(it => (it.first_tick, it.mistake, it.sheep.tag))
       == costly_moments(film.frames)
-    expect film.incidents == film.incidents.sorted_by(it => it.first_tick)
-    for incident in listed { _ = seen.add(incident.mistake) }
+    expect film.moments == film.moments.sorted_by(it => it.first_tick)
+    for moment in listed { _ = seen.add(moment.mistake) }
   }
 
   // That's the limit, and all three gates.

@@ -23,7 +23,7 @@ pub fn react(sheep: Sheep, intent: Intent, around: Surroundings) -> Sheep {
   change = if pinned_by is none { -tick_seconds } else { tick_seconds }
   pinned = (sheep.pinned + change).clamp(0.0, jam_seconds + 0.6)
 
-  // A jam takes a moment to wear off once she's free, and keeps its cause until it has.
+  // A jam takes a while to wear off once she's free, and keeps its cause until it has.
   cause = if pinned_by is none and sheep.trouble is some(:jam(last)) {
     some(last)
   } else {

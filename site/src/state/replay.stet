@@ -1,5 +1,5 @@
 // The film of the current run, and how far the debrief has played it.
-import ../sim/film { Incident }
+import ../sim/film { Moment }
 import ../sim/frame { Frame }
 import ../sim/ground { ticks_per_second }
 import ./session
@@ -12,20 +12,20 @@ pub live film = session.attempt.film
 var position = 0.0
 pub var is_playing = false
 
-// The index of the incident that's being looked at. The replay stops when it gets there.
+// The index of the moment that's being looked at. The replay stops when it gets there.
 pub var chosen: Int? = none
 
 pub live tick = @position.to_int_clamped(0, @film.last_tick())
 pub live frame: Frame = @film.at(@position)
 
 live stopping_tick = if @chosen is some(index) {
-  @film.incidents[index].first_tick
+  @film.moments[index].first_tick
 } else {
   @film.last_tick()
 }
 
-pub live spotlit: Incident? = if @chosen is some(index) and @tick == @stopping_tick {
-  @film.incidents[index]
+pub live spotlit: Moment? = if @chosen is some(index) and @tick == @stopping_tick {
+  @film.moments[index]
 } else {
   none
 }
@@ -36,9 +36,9 @@ pub fn seek(to: Int) {
   @chosen = none
 }
 
-pub fn lead_up_to(incident: Int) {
-  seek(max(0, @film.incidents[incident].first_tick - lead_up_ticks))
-  @chosen = incident
+pub fn lead_up_to(moment: Int) {
+  seek(max(0, @film.moments[moment].first_tick - lead_up_ticks))
+  @chosen = moment
   @is_playing = true
 }
 

@@ -3,7 +3,7 @@ h3 { font-size: 0.9rem }
 .all-clear { padding: 1.5rem 1rem; border-radius: 10px; background: #4d9a5f26; font: italic 1.15rem var(--font-heading); text-align: center }
 
 /* The list takes what room the yards leave beside them, and scrolls within that. */
-.incidents { flex: 1 1 0; min-height: 11rem; padding: 0; overflow-y: auto; list-style: none }
+.moments { flex: 1 1 0; min-height: 11rem; padding: 0; overflow-y: auto; list-style: none }
 
 li { margin: 0 0 0.35rem; border-radius: 8px; background: #8881 }
 li.chosen { background: #e0a02030 }
@@ -18,5 +18,5 @@ time { grid-row: span 2; align-self: center; padding: 0.15rem 0.4rem; border-rad
 .over-limit time { background: var(--over-limit); color: var(--paper) }
 
 @media (width < 64rem) {
-  .incidents { flex: none; min-height: 0; max-height: 18rem }
+  .moments { flex: none; min-height: 0; max-height: 18rem }
 }
