@@ -23,6 +23,9 @@ test "each sheep who's sent the wrong way at the sorting gate has a moment of he
   expect tab.texts(css(".moments small")).all(it => it == "By the sorting gate")
   expect tab.count(css(".all-clear")) == 0 and tab.count(css(".span.wrong-pen")) == count
 
+  // Each mark is the same width, however long she was in there.
+  expect tab.count(css(".span.wrong-pen[width='12']")) == count
+
   var tags = Set<Text>()
   for number in 1..=count {
     replay_moment(tab, number)

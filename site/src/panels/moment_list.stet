@@ -1,7 +1,7 @@
 // The mistakes of a finished run, each of which can be replayed.
 import icons { Icon }
 import ../rules/scoring { stress_limit }
-import ../sim/film { Moment }
+import ../sim/moments { Moment }
 import ../sim/ground { distance, ticks_per_second }
 import ../state/replay
 import ../state/session

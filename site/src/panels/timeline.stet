@@ -1,7 +1,7 @@
 // The replay's controls, with a chart of the flock's stress to scrub along.
 import icons { Icon }
 import ../rules/scoring { stress_limit }
-import ../sim/film { Mistake }
+import ../sim/moments { Mistake, Moment }
 import ../state/replay
 import ../state/session
 import ./words { clock_at, mistake_class }
@@ -60,12 +60,17 @@ table span_top(mistake: Mistake) -> Int {
   :over_limit   => 100 - stress_limit - 5
 }
 
+// A wrong pen is marked where she went in, however long she stayed there.
+fn span_ticks(moment: Moment) -> Int {
+  if moment.mistake is :wrong_pen(_) { 0 } else { moment.last_tick - moment.first_tick }
+}
+
 view MomentSpans() {
   live ticks = replay.film.frames.size
 
   <svg viewBox="0 0 {@ticks} 100" preserveAspectRatio="none" aria-hidden="true">
     for index, moment in replay.film.moments key index {
-      width = max(moment.last_tick - moment.first_tick, @ticks / 150) + 1
+      width = max(span_ticks(moment), @ticks / 150) + 1
       <rect
         class="span {mistake_class(moment.mistake)}"
         x={moment.first_tick}

@@ -1,5 +1,5 @@
 // Figures and names as they're written on the page.
-import ../sim/film { Mistake }
+import ../sim/moments { Mistake }
 import ../sim/ground { ticks_per_second }
 
 pub fn clock_at(tick: Int) -> Text { clock(tick / ticks_per_second) }

@@ -1,5 +1,5 @@
 // Marks up the instant that a moment began: who it was, where the hand stood, and what was wrong.
-import ../sim/film { Moment }
+import ../sim/moments { Moment }
 import ../sim/frame { Figure }
 import ../sim/ground { Vec, direction, distance, eastward }
 import ../sim/pens { way_out }

@@ -1,11 +1,12 @@
 // A run and its film, with all that it takes to go back to any tick of it and take over.
 import ../rules/gates { Gate }
 import ../rules/scoring { judge, stress_limit }
-import ./film { Film, has_over_limit, has_wrong_pen }
+import ./film { Film }
 import ./frame { Frame }
 import ./ground { ticks_per_second }
 import ./hand { Order }
 import ./latches { Latches }
+import ./moments { has_over_limit, has_wrong_pen }
 import ./old_hand
 import ./run { Run }
 

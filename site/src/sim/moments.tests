@@ -1,17 +1,121 @@
-// The moments that are found in a run, for its debrief.
 import random
 import vectors { vec2 }
-import ../rules/gates { Gate }
-import ../rules/plan { Pen }
-import ../rules/yards { Animal }
-import ./film { Film, Mistake }
-import ./frame { Figure, Frame }
-import ./ground { direction, distance, distance_to, ticks_per_second, to_point }
+import ../rules/yards { Animal, Kind }
+import ./film { Film }
+import ./ground { direction, distance, distance_to, to_point }
 import ./jobs { Job }
 import ./pens
 import ./run { Run }
-import ./sheep { Obstacle }
-import ./staging { ewes_at, hand_over, leaf_in, open, run_amok }
+import ./sheep { Sheep, Trouble, shoulder }
+import ./staging { ewes_at, hand_over, leaf_in, open, run_amok, shoot }
+
+test "a jam is one moment until she steps back, and another when she steps in again" {
+  var run = ewes_at([(18.0, 7.5), (16.9, 7.5)], hand: (16.5, 8.6))
+  var film = Film(run.frame())
+  shoot(edit film, edit run, 5)
+  [jam, fright] = film.moments else panic("there should be just two")
+  expect jam.mistake == :jam(:shut_gate) and jam.tags.size == 2 and fright.mistake == :over_limit
+  expect (jam.first_tick, jam.last_tick) == (24, 100)
+
+  for y in [13.0, 8.6] {
+    run.order = :walk_to(vec2(16.5, y))
+    shoot(edit film, edit run, 4)
+  }
+
+  jams = film.moments.filter(it => it.mistake != :over_limit)
+  expect jams.map(it => it.first_tick / ticks_per_second) == [1, 11]
+  expect film.frames[film.tensest_tick()].stress == run.stress.peak
+  expect film.stress_outline(7).max() == Int(run.stress.peak) and film.stress_outline(7).size == 7
+}
+
+test "jams in two pens at once are two moments" {
+  run = ewes_at([(25.6, 7.0), (25.6, 8.0), (24.6, 7.0)])
+  var film = Film(run.frame())
+  jammed = run.flock.map(it => Sheep { ..it, trouble: Trouble.jam(:fence) })
+  film.record(Frame(run.yards, jammed, run.hand, 0))
+  expect film.moments.map(it => (it.sheep.pen, it.mistake, it.tags.size))
+    == [(:ewes, :jam(:fence), 2), (:lambs, :jam(:fence), 1)]
+}
+
+test "a turnback keeps the instant at which she stood ahead of the shoulder" {
+  var run = ewes_at([(17.0, 7.5)], hand: (18.0, 9.0))
+  open(edit run, [:race])
+  var film = Film(run.frame())
+  shoot(edit film, edit run, 3)
+  [turnback] = film.moments else panic("there should be just one")
+  expect turnback.mistake == :turnback and turnback.hand == vec2(18.0, 9.0)
+  expect turnback.hand.x > shoulder(turnback.sheep.at, turnback.sheep.heading).x
+  expect film.frames[turnback.first_tick].figures == [turnback.sheep]
+}
+
+// Records the one sheep of this run as if she were in each of these pens in turn.
+fn film_of_pens(run: Run, pens: [Pen]) -> Film {
+  var film = Film(run.frame())
+  for pen in pens {
+    film.record(Frame(run.yards, run.flock.map(it => Sheep { ..it, pen }), run.hand, 0))
+  }
+
+  film
+}
+
+test "a ewe who's back in the lamb pen within two seconds has one moment, with its first gate" {
+  // This is how long after she was last in it that she goes back, by the other gate.
+  gap = each(2, 40, 41)
+  pens = List.filled(60, Pen.lambs) + List.filled(gap - 1, Pen.race) + [Pen.lambs]
+  film = film_of_pens(ewes_at([(5.0, 7.0)]), pens)
+  moments = film.moments.map(it => (it.first_tick, it.mistake))
+  expect moments[0] == (1, :wrong_pen(:lamb_return))
+  expect if gap <= 40 { moments.size == 1 } else { moments[1..] == [(101, :wrong_pen(:sorting))] }
+}
+
+test "two ewes who go into the lamb pen together or in turn never share a moment" {
+  run = ewes_at([(5.0, 7.0), (5.0, 9.0)])
+  var film = Film(run.frame())
+  second_tick = each(1, 2)
+  for tick in 1..=2 {
+    flock = run.flock.map(it => {
+      is_in = tick == if it.tag == 1 { 1 } else { second_tick }
+      Sheep { ..it, pen: if is_in { :lambs } else { :race } }
+    })
+
+    film.record(Frame(run.yards, flock, run.hand, 0))
+  }
+
+  expect film.moments.map(it => (it.first_tick, it.sheep.tag)) == [(1, 1), (second_tick, 2)]
+}
+
+test "a stray is put right only if she ends in her own pen" {
+  last = each(Pen.all)
+  film = film_of_pens(ewes_at([(5.0, 7.0)]), [:lambs, :race, :ewes, :race, last])
+  expect film.is_put_right(film.moments[0]) == (last == :ewes)
+}
+
+// Records a tick in which the sheep of this run are as frightened as this.
+fn frighten(edit film: Film, run: Run, frights: [F64]) {
+  flock = List.filled_by(frights.size, i => Sheep { ..run.flock[i], fright: frights[i] })
+  stress = flock.map(it => it.fright_percent()).max() else 0
+  film.record(Frame(run.yards, flock, run.hand, stress))
+}
+
+test "stress is over the limit from 71%, as it's shown" {
+  (fright, count) = each((0.7, 0), (0.704, 0), (0.706, 1))
+  run = ewes_at([(5.0, 7.0)])
+  var film = Film(run.frame())
+  frighten(edit film, run, [fright])
+  expect film.moments.size == count
+}
+
+test "stress that's over again within two seconds is the same moment, even in another pen" {
+  (gap, moments) = each((40, List.filled(1, (1, 2))), (41, [(1, 2), (42, 3)]))
+  run = ewes_at([(5.0, 7.0), (5.0, 9.0), (23.0, 3.0)])
+  var film = Film(run.frame())
+
+  // Both of these show as 71%.
+  frighten(edit film, run, [0.708, 0.712, 0.0])
+  for _ in 1..gap { frighten(edit film, run, [0.7, 0.7, 0.7]) }
+  frighten(edit film, run, [0.0, 0.0, 0.8])
+  expect film.moments.map(it => (it.first_tick, it.sheep.tag)) == moments
+}
 
 test "whenever the debrief says that she was ahead of a shoulder, she was" {
   set_time_limit(120s)
@@ -177,7 +281,7 @@ fn costly_moments(frames: [Frame]) -> List<(Int, Mistake, Int)> {
 // Lambs who stand by the open ewe return, and ewes by the open lamb return.
 fn at_the_wrong_returns() -> Run {
   animals = List.filled_by(Job.house.flock(), i => {
-    (kind, y) = if i % 2 == 0 { (yards.Kind.ewe, 12.5) } else { (yards.Kind.lamb, 2.5) }
+    (kind, y) = if i % 2 == 0 { (Kind.ewe, 12.5) } else { (Kind.lamb, 2.5) }
     Animal { kind, spot: to_point(vec2(8.6 - 0.4 * F64(i), y)) }
   })
 

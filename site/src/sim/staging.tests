@@ -97,3 +97,11 @@ pub fn run_amok(edit run: Run, seed: u32, slammed: [Gate]) -> Film {
 pub fn leaf_in(frame: Frame, gate: Gate) -> Segment {
   Segment { from: gate.leaf(0).from, to: to_point(frame.tip(gate)) }
 }
+
+// Plays on, and films it.
+pub fn shoot(edit film: Film, edit run: Run, seconds: Int) {
+  for _ in 0..seconds * ticks_per_second {
+    run.tick()
+    film.record(run.frame())
+  }
+}

@@ -1,5 +1,5 @@
 // The film of the current run, and how far the debrief has played it.
-import ../sim/film { Moment }
+import ../sim/moments { Moment }
 import ../sim/frame { Frame }
 import ../sim/ground { ticks_per_second }
 import ./session
