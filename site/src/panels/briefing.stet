@@ -6,7 +6,7 @@ import ../scene/figures { SheepBody }
 import ../sim/jobs { Job }
 import ../state/logbook
 import ../state/session
-import ./words { clock }
+import ../words/numbers { clock }
 
 table blurb(job: Job) -> Str {
   :house   => "A few quiet pets who take their time. Learn the yards on them."

@@ -5,9 +5,9 @@ import ../rules/scoring { Outcome, stress_limit }
 import ../state/logbook
 import ../state/replay
 import ../state/session
+import ../words/numbers { clock, clock_at }
 import ./moment_list { MomentList }
 import ./practice { BackToOriginal, Comparison }
-import ./words { clock, clock_at }
 
 table headline(is_calm: Bool, outcome: Outcome) -> Str {
   false | _           => "Too rough"

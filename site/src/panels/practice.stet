@@ -4,7 +4,7 @@ import icons { Icon }
 import extra/data_table
 import ../rules/scoring { Score }
 import ../state/session
-import ./words { clock }
+import ../words/numbers { clock }
 import ./work_button { WorkButton }
 
 data Measure { name: Text, practice: Text, original: Text }

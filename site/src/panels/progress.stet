@@ -3,8 +3,8 @@ import icons { Icon }
 import ../rules/scoring { stress_limit }
 import ../rules/stress { Gauge }
 import ../state/session
+import ../words/numbers { clock }
 import ./practice { BackToOriginal }
-import ./words { clock }
 import ./work_button { WorkButton }
 
 pub view Progress() {

@@ -4,7 +4,7 @@ import extra/data_table
 import ../rules/scoring { Score }
 import ../state/logbook
 import ../state/session
-import ./words { clock }
+import ../words/numbers { clock }
 
 const best_shown = 5
 

@@ -4,7 +4,8 @@ import ../rules/scoring { stress_limit }
 import ../sim/moments { Mistake, Moment }
 import ../state/replay
 import ../state/session
-import ./words { clock_at, mistake_class }
+import ../words/moment_text { mistake_class }
+import ../words/numbers { clock_at }
 
 pub view Timeline() {
   <div class="timeline">

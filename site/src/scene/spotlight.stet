@@ -1,9 +1,10 @@
 // Marks up the instant that a moment began: who it was, where the hand stood, and what was wrong.
-import ../sim/moments { Moment }
 import ../sim/frame { Figure }
-import ../sim/ground { Vec, direction, distance, eastward }
+import ../sim/ground { Vec, direction, eastward }
+import ../sim/moments { Moment }
 import ../sim/pens { way_out }
 import ../sim/sheep { shoulder }
+import ../words/moment_text { caption }
 import ./signs { touches_a_sign }
 import ./units { cm, degrees, picture_height, picture_width }
 
@@ -25,16 +26,6 @@ pub view Spotlight(moment: Moment) {
     <circle class="subject" cx={cm(sheep.at.x)} cy={cm(sheep.at.y)} r="68"/>
     <Caption near={center}>{caption(moment)}</Caption>
   </g>
-}
-
-fn caption(moment: Moment) -> Text {
-  range = "{distance(moment.sheep.at, moment.hand).to_fixed(1)} m"
-  match moment.mistake {
-    :turnback => "{range}, ahead of her shoulder"
-    :jam(_) => "{range}, with nowhere to go"
-    :wrong_pen(gate) => "In by the {gate.title.lower_ascii()}"
-    :over_limit => "{range}, and {moment.sheep.plight()}"
-  }
 }
 
 view ShoulderLine(sheep: Figure) {

@@ -20,15 +20,6 @@ pub data Figure {
 // Whether she's in the other kind's pen.
 pub fn Figure.is_stray(self) -> Bool { @pen is :ewes | :lambs and @pen != @kind.home }
 
-// What a frightened sheep is going through. Balking at a gate doesn't frighten her.
-pub fn Figure.plight(self) -> Str {
-  match @trouble {
-    some(:jam(_)) => "jammed"
-    some(:turnback) => "turning back"
-    some(:balk) | none => "simply crowded"
-  }
-}
-
 pub type Frame {
   pub readonly figures: List<Figure>,
   pub readonly hand: Hand,

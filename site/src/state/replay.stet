@@ -1,7 +1,7 @@
 // The film of the current run, and how far the debrief has played it.
-import ../sim/moments { Moment }
 import ../sim/frame { Frame }
 import ../sim/ground { ticks_per_second }
+import ../sim/moments { Moment }
 import ./session
 
 const lead_up_ticks = 3 * ticks_per_second
