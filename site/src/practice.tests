@@ -246,6 +246,23 @@ test "going back shows the original's debrief, from a practice that's at any sta
     and tab.is_focused(css("h2", text: "Too rough"))
 }
 
+test "going back while a practice's moment is replayed leaves nothing playing or chosen" {
+  tab = after_a_chase()
+  (debrief, end) = (tab.screen(), position(tab))
+  take_over_at(tab, end)
+  wait(1s)
+  tab.click("Start the clock")
+  wait(1s)
+  tab.click("Finish and count")
+  tab.click(css(".moments li > button"))
+  wait(1s)
+  expect tab.is_visible("Pause the replay") and tab.is_visible("Try it again")
+  tab.click("Back to the original run")
+  expect tab.screen() == debrief and position(tab) == end
+  wait(2s)
+  expect tab.is_visible("Play the replay") and position(tab) == end
+}
+
 test "going back to the yards, or a reload, drops the practice and its original" {
   tab = open_yards()
   fresh = tab.screen()

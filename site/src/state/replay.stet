@@ -2,6 +2,7 @@
 import ../sim/frame { Frame }
 import ../sim/ground { ticks_per_second }
 import ../sim/moments { Moment }
+import ./animation { on_every_frame }
 import ./session
 
 const lead_up_ticks = 3 * ticks_per_second
@@ -48,15 +49,22 @@ pub fn play_or_pause() {
   @is_playing = not @is_playing
 }
 
+// Each debrief opens with the replay stopped at its end, and no moment chosen. That includes going
+// from a practice's debrief straight to the original's. It's done before anything is drawn.
+task start_afresh {
+  restart on session.phase, session.is_practice
+
+  seek(session.run.ticks)
+}
+
 task project {
   run while @is_playing
 
-  var last = await Window.next_frame()
-  loop {
-    now = await Window.next_frame()
-    end = F64(@stopping_tick)
-    @position = min(@position + min(now - last, 250.0) / 1000 * F64(ticks_per_second), end)
-    if @position == end { @is_playing = false }
-    last = now
-  }
+  await on_every_frame(seconds => advance(seconds))
+}
+
+fn advance(seconds: F64) {
+  end = F64(@stopping_tick)
+  @position = min(@position + seconds * F64(ticks_per_second), end)
+  if @position == end { @is_playing = false }
 }

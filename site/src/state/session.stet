@@ -8,8 +8,8 @@ import ../sim/ground { tick_seconds, ticks_per_second }
 import ../sim/hand { Order }
 import ../sim/jobs { Job }
 import ../sim/run { Run }
+import ./animation { on_every_frame }
 import ./logbook
-import ./replay
 
 pub type Phase = ready | working | paused | finished
 
@@ -56,7 +56,6 @@ pub live frame: Frame = @previous.toward(@latest, @part_of_tick)
 pub fn prepare(job: Job) { set_up(Attempt(Run(job))) }
 
 fn set_up(take next: Attempt) {
-  replay.seek(0)
   @attempt = next
   @previous = @latest
   @phase = :ready
@@ -76,7 +75,7 @@ pub fn take_over(at_tick: Int) { set_up(@attempt.taken_over(at_tick)) }
 
 pub fn back_to_original() {
   set_up(@attempt.original())
-  show_debrief()
+  @phase = :finished
 }
 
 pub fn pause() {
@@ -85,13 +84,8 @@ pub fn pause() {
 
 pub fn finish() {
   if @phase == :finished { return }
-  show_debrief()
-  if @is_entered { @last_comparison = logbook.enter(@attempt) }
-}
-
-fn show_debrief() {
   @phase = :finished
-  replay.seek(@run.ticks)
+  if @is_entered { @last_comparison = logbook.enter(@attempt) }
 }
 
 // Her first move starts the clock. One that's made during a pause waits for it to end.
@@ -112,14 +106,7 @@ pub fn toggle(gate: Gate) {
 task keep_time {
   run while @phase == :working
 
-  var last = await Window.next_frame()
-  loop {
-    now = await Window.next_frame()
-
-    // A hidden tab gets no frames, and the sheep shouldn't make up for lost time when it's back.
-    advance(min(now - last, 250.0) / 1000)
-    last = now
-  }
+  await on_every_frame(seconds => advance(seconds))
 }
 
 fn advance(seconds: F64) {
