@@ -26,8 +26,9 @@ test "lambs who are let into the ewe pen are counted as wrong" {
   tab = open_yards()
   driving.ease_them_through(tab)
   expect tab.has_text(css(".boss"), "stray in the wrong pen") and tab.count(css(".stray")) == 4
-  expect figures(tab) == ["5 of 9", "4", "1:26"]
+  expect figures(tab) == ["5 of 9", "4", "1:26"] and tab.texts(css(".figures .danger")) == ["4"]
   tab.click("Finish and count")
+  expect tab.count(css(".figures .danger")) == 0
   expect tab.is_visible("Calm, with strays") and figures(tab) == ["5 of 9", "4", "1:26"]
   expect tab.texts(css(".tally td"))[9..].join(",") == "Ewe pen,5,4,Lamb pen,0,0"
 }

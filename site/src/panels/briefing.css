@@ -5,7 +5,7 @@
 .mob li { display: flex; flex: 1; align-items: center; gap: 0.4rem; margin: 0; padding: 0.4rem 0.5rem; border-radius: 8px; color: #33210e; font-weight: 700; white-space: nowrap }
 .mob .ewe { background: #e3b88c }
 .mob .lamb { background: #b4c7c0 }
-.mob svg { width: 3.4rem }
+.small-sheep { width: 3.4rem }
 
 ol { display: grid; gap: 0.45rem; padding-inline-start: 1.2rem }
 ol li { margin: 0 }

@@ -2,7 +2,7 @@
 import icons { Icon }
 import ../rules/scoring { stress_limit }
 import ../rules/yards { Kind }
-import ../scene/figures { SheepBody }
+import ../scene/figures { SheepIcon }
 import ../sim/jobs { Job }
 import ../state/logbook
 import ../state/session
@@ -56,7 +56,7 @@ pub view Briefing() {
 
 view Headcount(kind: Kind, count: Int) {
   <li class={kind.name}>
-    <svg viewBox="-66 -42 142 84" aria-hidden="true"><SheepBody kind={kind}/></svg>
+    <SheepIcon class="small-sheep" kind={kind}/>
     "{count} {kind.name}s"
   </li>
 }

@@ -8,6 +8,7 @@ import ../state/session
 import ../words/numbers { clock, clock_at }
 import ./moment_list { MomentList }
 import ./practice { BackToOriginal, Comparison }
+import ./score_figures { ScoreFigures }
 
 table headline(is_calm: Bool, outcome: Outcome) -> Str {
   false | _           => "Too rough"
@@ -37,11 +38,7 @@ pub view Debrief() {
     <p><b>"Practice"</b>" from {clock_at(from)}. It isn’t entered in your logbook."</p>
     <Comparison practice={@score} original={original.run.score()}/>
   } else {
-    <dl class="figures">
-      <div><dt>"Right pen"</dt><dd>"{@score.right} of {@score.flock()}"</dd></div>
-      <div><dt>"Wrong pen"</dt><dd>{@score.wrong}</dd></div>
-      <div><dt>"Time"</dt><dd>{clock(@score.seconds)}</dd></div>
-    </dl>
+    <ScoreFigures score={@score}/>
   }
   <p class="peak">
     if @score.peak_stress == 0 {

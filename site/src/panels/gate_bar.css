@@ -35,7 +35,7 @@
   font-weight: 600;
 }
 .gate > .wrong-way { background: #ffd23e; color: #30230a }
-.next svg { width: 3.6rem; height: auto }
+.small-sheep { width: 3.6rem; height: auto }
 
 @container (width < 47rem) {
   .gate :global(kbd) { display: none }

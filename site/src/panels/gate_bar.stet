@@ -1,7 +1,7 @@
 // A button for each gate, which says how it's set.
 import widgets/shortcuts { KeyCaps }
 import ../rules/gates { Gate }
-import ../scene/figures { SheepBody }
+import ../scene/figures { SheepIcon }
 import ../state/keys { gate_key }
 import ../state/session
 import ./work_button { WorkButton }
@@ -47,7 +47,7 @@ view SortingButton() {
     <strong id="sorting-to">"To the {@kind.name} pen"</strong>
     if @next is some(next) {
       <span class="next" class.wrong-way={next != @kind}>
-        <svg viewBox="-66 -42 142 84" aria-hidden="true"><SheepBody kind={next}/></svg>
+        <SheepIcon class="small-sheep" kind={next}/>
         "Next: {next.name}"
       </span>
     }

@@ -4,7 +4,7 @@ import icons { Icon }
 import extra/data_table
 import ../rules/scoring { Score }
 import ../state/session
-import ../words/numbers { clock }
+import ../words/numbers { clock, right_of_flock }
 import ./work_button { WorkButton }
 
 data Measure { name: Text, practice: Text, original: Text }
@@ -14,8 +14,8 @@ fn measures(practice: Score, original: Score) -> List<Measure> {
   [
     Measure {
       name: "Right pen",
-      practice: "{practice.right} of {practice.flock()}",
-      original: "{original.right} of {original.flock()}",
+      practice: right_of_flock(practice),
+      original: right_of_flock(original),
     },
     Measure { name: "Wrong pen", practice: "{practice.wrong}", original: "{original.wrong}" },
     Measure {

@@ -3,12 +3,11 @@ import icons { Icon }
 import ../rules/scoring { stress_limit }
 import ../rules/stress { Gauge }
 import ../state/session
-import ../words/numbers { clock }
 import ./practice { BackToOriginal }
+import ./score_figures { ScoreFigures }
 import ./work_button { WorkButton }
 
 pub view Progress() {
-  live score = session.score
   live is_waiting = session.phase == :ready
 
   // She may have scrolled down to start or to carry on, which would leave the meter out of sight.
@@ -24,11 +23,7 @@ pub view Progress() {
     {session.job.title}
   </h2>
   <StressMeter gauge={session.run.stress}/>
-  <dl class="figures">
-    <div><dt>"Right pen"</dt><dd>"{@score.right} of {@score.flock()}"</dd></div>
-    <div><dt>"Wrong pen"</dt><dd class.danger={@score.wrong > 0}>{@score.wrong}</dd></div>
-    <div><dt>"Time"</dt><dd>{clock(@score.seconds)}</dd></div>
-  </dl>
+  <ScoreFigures score={session.score} warns_of_strays={true}/>
   <div class="boss" class.waiting={@is_waiting}>
     <small>"The boss, from the rail"</small>
     <p role="status">

@@ -4,7 +4,7 @@ import extra/data_table
 import ../rules/scoring { Score }
 import ../state/logbook
 import ../state/session
-import ../words/numbers { clock }
+import ../words/numbers { clock, right_of_flock }
 
 const best_shown = 5
 
@@ -21,7 +21,7 @@ fn standings(scores: [Score], latest_place: Int?) -> List<Standing> {
     Standing {
       place: "{index + 1}",
       stress: "{score.peak_stress}%",
-      right: "{score.right} of {score.flock()}",
+      right: right_of_flock(score),
       time: clock(score.seconds),
       is_calm: score.is_calm(),
       is_latest: latest_place == index + 1,

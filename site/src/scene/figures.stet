@@ -57,8 +57,13 @@ pub view Bubble(figure: Figure) {
   </g>
 }
 
+// A sheep by herself, to go beside words. The caller's class gives her a width.
+pub view SheepIcon(kind: Kind, ...svg) {
+  <svg ... viewBox="-66 -42 142 84" aria-hidden="true"><SheepBody kind={kind}/></svg>
+}
+
 // A ewe has an orange stripe and a lamb a blue spot, so they differ in shape as well as in color.
-pub view SheepBody(kind: Kind) {
+view SheepBody(kind: Kind) {
   <g class="{kind.name}-body" transform="scale({if kind == :ewe { 1.0 } else { 0.74 }})">
     <ellipse class="shadow" cx="4" rx="56" ry="39"/>
     if kind == :lamb { <path class="tail" d="M-44 0q-12-2-18 7"/> }
