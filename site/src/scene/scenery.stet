@@ -10,8 +10,8 @@ data Speck { x: Int, y: Int, size: Int }
 fn scatter(seed: Int, count: Int) -> List<Speck> {
   var rng = random.new(seed)
   List.filled_by(count, _ => Speck {
-    x: rng.below(2700),
-    y: rng.below(1500),
+    x: rng.below(picture_width.to_int_clamped()),
+    y: rng.below(picture_height.to_int_clamped()),
     size: 2 + rng.below(5),
   })
 }

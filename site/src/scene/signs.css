@@ -13,5 +13,5 @@ text { fill: var(--ink); text-anchor: middle }
 :is(.forcing, .race) .pen-count { font-size: 72px }
 
 @container (width < 36rem) {
-  g > * { scale: 1.5 }
+  g > * { scale: var(--growth) }
 }

@@ -18,39 +18,59 @@ table board(pen: Pen) -> (Int, Int)? {
   else     => none
 }
 
-// Whether this box touches a sign, even on a phone, where signs are half as big again.
+// A board is this tall, and stands on a pointer that's this tall.
+const board_height = 86
+const pointer_height = 70
+
+// In a small picture, as on a phone, signs.css grows each sign about its place by this much.
+const growth_percent = 150
+
+// How far a sign reaches from its place, at its usual size.
+data Reach { west: Int, east: Int, north: Int, south: Int }
+
+fn reach_of(pen: Pen) -> Reach {
+  // Without a board, it's the name and the count that's under it.
+  (west, east) = board(pen) else return Reach { west: 150, east: 150, north: 46, south: 100 }
+  Reach { west, east, north: pointer_height + board_height, south: -pointer_height }
+}
+
+fn grown(length: Int) -> Int { length * growth_percent / 100 }
+
+// Whether this box touches a sign, even one that has grown.
 pub fn touches_a_sign(left: F64, top: F64, right: F64, bottom: F64) -> Bool {
   Pen.all.any(pen => {
-    (x, y) = sign_place(pen)
-    (west, east, north, south) = if board(pen) is some((west, east)) {
-      (west, east, 156, -70)
-    } else {
-      (150, 150, 46, 100)
-    }
-
-    left < F64(x + east * 3 / 2)
-      and right > F64(x - west * 3 / 2)
-      and top < F64(y + south * 3 / 2)
-      and bottom > F64(y - north * 3 / 2)
+    ((x, y), reach) = (sign_place(pen), reach_of(pen))
+    left < F64(x + grown(reach.east))
+      and right > F64(x - grown(reach.west))
+      and top < F64(y + grown(reach.south))
+      and bottom > F64(y - grown(reach.north))
   })
 }
 
-pub view PenSign(pen: Pen, has_name: Bool) {
+// Every layer of a sign is put in its place, and grows, in the same way.
+view Placed(pen: Pen, layer: Literal, children: view()) {
   (x, y) = sign_place(pen)
 
-  <g class="sign {pen.name}" transform="translate({x} {y})">
+  <g class="{layer} {pen.name}" transform="translate({x} {y})" style.--growth="{growth_percent}%">
+    children()
+  </g>
+}
+
+pub view PenSign(pen: Pen, has_name: Bool) {
+  <Placed pen={pen} layer="sign">
     if board(pen) is some((west, east)) {
-      <path class="board" d="M0 0l-34-70H{-west}v-86H{east}v86H34Z"/>
+      <path
+        class="board"
+        d="M0 0l-34-{pointer_height}H{-west}v-{board_height}H{east}v{board_height}H34Z"
+      />
     }
     if has_name { <Name pen={pen}/> }
-  </g>
+  </Placed>
 }
 
 // A name that's lifted off its sign, to go over a shade. A board would hide the sheep under it.
 pub view LiftedName(pen: Pen) {
-  (x, y) = sign_place(pen)
-
-  <g class="lifted {pen.name}" transform="translate({x} {y})"><Name pen={pen}/></g>
+  <Placed pen={pen} layer="lifted"><Name pen={pen}/></Placed>
 }
 
 view Name(pen: Pen) {
@@ -62,10 +82,9 @@ view Name(pen: Pen) {
 }
 
 pub view PenCount(pen: Pen, count: Int) {
-  (x, y) = sign_place(pen)
   (across, down) = if board(pen) is some((_, east)) { (east - 60, -88) } else { (0, 92) }
 
-  <g class="count {pen.name}" transform="translate({x} {y})">
+  <Placed pen={pen} layer="count">
     <text class="pen-count" x={across} y={down}>{count}</text>
-  </g>
+  </Placed>
 }

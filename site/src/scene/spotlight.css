@@ -8,4 +8,4 @@
 .blocked { stroke: #e5261a; stroke-width: 16 }
 .shut-gate { stroke: #ff4b3e; stroke-width: 26 }
 
-text { fill: #fff; stroke: #1e1508; stroke-width: 10; paint-order: stroke; font: 700 56px var(--font-heading); text-anchor: middle }
+text { fill: #fff; stroke: #1e1508; stroke-width: 10; paint-order: stroke; font-family: var(--font-heading); font-weight: 700; text-anchor: middle }

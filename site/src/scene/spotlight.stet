@@ -59,22 +59,22 @@ view Blockage(moment: Moment) {
 const clear_from = 720.0
 const clear_to = 1140.0
 
+// A caption's box is measured from the middle of its baseline, and has room for the longest one.
+const caption_font_size = 56.0
+const caption_half_width = 420.0
+const caption_descent = 20.0
+
 // It goes on whichever side has more room, and stays inside the picture and off the signs.
 fn caption_place(near: Vec) -> (F64, F64) {
-  x = cm(near.x).clamp(420.0, picture_width - 420)
+  x = cm(near.x).clamp(caption_half_width, picture_width - caption_half_width)
   y = cm(near.y) + (if cm(near.y) < picture_height * 0.6 { 440.0 } else { -400.0 })
-  (
-    x,
-    if touches_a_sign(x - 420, y - 56, x + 420, y + 20) {
-      y.clamp(clear_from, clear_to)
-    } else {
-      y
-    },
-  )
+  (left, right) = (x - caption_half_width, x + caption_half_width)
+  is_on_a_sign = touches_a_sign(left, y - caption_font_size, right, y + caption_descent)
+  (x, if is_on_a_sign { y.clamp(clear_from, clear_to) } else { y })
 }
 
 view Caption(near: Vec, children: view()) {
   (x, y) = caption_place(near)
 
-  <text transform="translate({x} {y})">children()</text>
+  <text transform="translate({x} {y})" font-size={caption_font_size}>children()</text>
 }
