@@ -1,9 +1,11 @@
 @import "stet/look";
 
+/* This is --green. The build works out the palette, so it can't be given a variable. */
 @palette { color: #17605a; gray: warm }
 
 :root {
   --font-heading: "Iowan Old Style", "Palatino Linotype", Palatino, Charter, Georgia, serif;
+  --green: #17605a;
   --ewe: #bd4a0b;
   --lamb: #1f6fc0;
   --alarm: #c23025;

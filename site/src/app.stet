@@ -7,11 +7,16 @@ import ./panels/tally { Tally }
 import ./panels/timeline { Timeline }
 import ./scene/board { Board }
 import ./scene/replay_board { ReplayBoard }
+import ./scene/units { picture_height, picture_width }
 import ./state/keys
 import ./state/session
 
 view Page() {
-  <main on.keydown={keys.press(event)} on.keyup={keys.release(event)}>
+  <main
+    style.--picture-shape={picture_width / picture_height}
+    on.keydown={keys.press(event)}
+    on.keyup={keys.release(event)}
+  >
     <div id="top"></div>
     <header>
       <h1>"Working the Sheep Yards"</h1>

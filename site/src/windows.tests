@@ -57,6 +57,7 @@ test "a short window shows the meter while she works, and the yards while a mome
 }
 
 // The smallest windows, some common ones, those on each side of a change of layout, and squares.
+// app.css lists the layouts.
 const widths = [320, 390, 568, 703, 704, 844, 1023, 1024, 1152, 1920]
 
 fn window_sizes(width: Int) -> List<(Int, Int)> {

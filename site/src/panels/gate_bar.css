@@ -15,7 +15,7 @@
 .gate > span { display: flex; align-items: center; gap: 0.4rem; font-size: 0.82rem; white-space: nowrap }
 .gate strong { font: 700 1.2rem var(--font-heading) }
 .gate :global(kbd) { color: inherit }
-.gate[aria-pressed="true"] { border-color: transparent; background: #17605a; color: #fff }
+.gate[aria-pressed="true"] { border-color: transparent; background: var(--green); color: #fff }
 .gate:disabled { opacity: 0.8 }
 .gate:enabled:hover { filter: brightness(1.06) }
 

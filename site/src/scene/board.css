@@ -1,6 +1,6 @@
 svg { touch-action: none; cursor: crosshair }
 
-.goal { fill: none; stroke: #17605a; stroke-width: 7 }
+.goal { fill: none; stroke: var(--green); stroke-width: 7 }
 
 .latch { cursor: pointer }
 .latch rect { fill: #fffaf0; stroke: #30363a; stroke-width: 4 }
@@ -8,4 +8,4 @@ svg { touch-action: none; cursor: crosshair }
 .latch:hover rect { stroke-width: 9 }
 .latch text { fill: #30363a; font-size: 42px; font-weight: 700; text-anchor: middle }
 
-.you { fill: #17605a; font: italic 700 52px var(--font-heading); text-anchor: middle }
+.you { fill: var(--green); font: italic 700 52px var(--font-heading); text-anchor: middle }

@@ -12,7 +12,7 @@ path { stroke-linecap: round; stroke-linejoin: round }
 .spot { fill: var(--lamb) }
 
 .arms { stroke: #e3a97e; stroke-width: 13 }
-.shirt { fill: #17605a }
+.shirt { fill: var(--green) }
 .plait { fill: none; stroke: #8a3d16; stroke-width: 10 }
 .brim { fill: #6a4524; stroke: #35200d; stroke-width: 3 }
 .crown { fill: #8a5f35; stroke: #f0d9a4; stroke-width: 4 }
