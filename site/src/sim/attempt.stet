@@ -60,6 +60,8 @@ pub type Attempt {
   }
   // No run goes on past the first instant at which every animal is in the right pen.
   claim every tick in 0..@run.ticks { not run_at(@stretches, tick).is_all_right() }
+  // Nor does any go on past 20 minutes.
+  claim @run.ticks <= 20 * 60 * ticks_per_second
 
 // The whole run as it was just after this tick.
 spec fn run_at(stretches: [Stretch], tick: Int) -> Run {
@@ -118,8 +120,8 @@ pub fn Attempt.tick(edit self) {
   // A practice stays a practice, and the original that it holds isn't touched.
   claim identical(@origin, old @origin)
 
-  // Once every animal is in the right pen, the time, the stress and the moments are final.
-  claim if (old @run).is_all_right() { identical(self, old self) }
+  // Once every animal is in the right pen or time is up, the score and the moments are final.
+  claim if (old @run).is_over() { identical(self, old self) }
 
   // This tick is remembered just as it is, and so are all those before it.
   claim if not (old @run).is_over() { identical(run_at(@stretches, @run.ticks), @run) }
@@ -137,7 +139,7 @@ pub fn Attempt.tick(edit self) {
 }
 
 fn Attempt.play(edit self, move: Move) {
-  proved require not @run.is_all_right()
+  proved require not @run.is_over()
   claim identical(@run, after(old @run, move)) and @run.ticks == old @run.ticks + 1
   claim identical(@origin, old @origin)
   claim identical(run_at(@stretches, @run.ticks), @run)

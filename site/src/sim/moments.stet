@@ -34,6 +34,7 @@ pub spec fn has_wrong_pen(moments: [Moment], tag: Int) -> Bool {
 
 // Notes every mistake that shows in this tick's frame.
 pub fn note_mistakes(edit moments: List<Moment>, frame: Frame, before: Frame, tick: Int) {
+  require frame.figures.size == before.figures.size
   claim if frame.stress > stress_limit or has_over_limit(old moments) { has_over_limit(moments) }
   claim every i, sheep in frame.figures {
     if sheep.is_stray() and not before.figures[i].is_stray() { has_wrong_pen(moments, sheep.tag) }
@@ -45,6 +46,14 @@ pub fn note_mistakes(edit moments: List<Moment>, frame: Frame, before: Frame, ti
 
   hand = frame.hand.at
   for index, sheep in frame.figures {
+    invariant every tag: Int {
+      if has_wrong_pen(old moments, tag) { has_wrong_pen(moments, tag) }
+    }
+
+    invariant every i, done in frame.figures[..index] {
+      if done.is_stray() and not before.figures[i].is_stray() { has_wrong_pen(moments, done.tag) }
+    }
+
     match sheep.trouble {
       some(:turnback) => note(edit moments, :turnback, sheep, hand, tick)
       some(:jam(obstacle)) => note(edit moments, :jam(obstacle), sheep, hand, tick)
