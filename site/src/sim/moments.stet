@@ -62,12 +62,11 @@ pub fn note_mistakes(edit moments: List<Moment>, frame: Frame, before: Frame, ti
 
     // A stray may stand there for the rest of the run, so she's only noted going in and coming out.
     was = before.figures[index]
-    if sheep.is_stray() and not was.is_stray() {
+    if sheep.is_stray() == was.is_stray() { continue }
+    if sheep.is_stray() {
       note(edit moments, :wrong_pen(way_in(was.pen, sheep.pen)), sheep, hand, tick)
-    } else if was.is_stray() and not sheep.is_stray() {
-      if moments.find_last_where(it => it.is_wrong_pen_of(sheep)) is some(hers) {
-        moments[hers].last_tick = tick - 1
-      }
+    } else if moments.find_last_where(it => it.is_wrong_pen_of(sheep)) is some(hers) {
+      moments[hers].last_tick = tick - 1
     }
   }
 
