@@ -39,9 +39,20 @@ pub fn entry(
   "\{\"job\":\"{job}\",\"score\":\{{counts},\"seconds\":{seconds},\"peak_stress\":{peak}}}"
 }
 
+pub fn logbook_of(entries: [Text]) -> Text { "\{\"entries\":[{entries.join(",")}]}" }
+
 pub fn fill_logbook(tab: BrowserTab, entries: [Text]) {
-  tab.store(:local, "logbook", "\{\"entries\":[{entries.join(",")}]}")
+  tab.store(:local, "logbook", logbook_of(entries))
 }
+
+// The logbook's table.
+pub fn rows(tab: BrowserTab) -> List<Text> {
+  tab.texts(css(".standings td")).chunks(4).map(cells => cells.join(" | "))
+}
+
+pub const notice = "Some saved runs couldn’t be read."
+
+pub fn record_lines(tab: BrowserTab) -> List<Text> { tab.texts(css(".record")) }
 
 // Where something is drawn, in centimeters.
 pub fn place_of(tab: BrowserTab, selector: Str) -> (F64, F64) {
@@ -124,6 +135,13 @@ pub fn walk_route(tab: BrowserTab, route: Str) {
       else => wait(500ms)
     }
   }
+}
+
+// One of the house mob is in a pen after this, so the run is entered.
+pub fn make_a_short_run(tab: BrowserTab) {
+  tab.press("3")
+  walk_route(tab, "ddddddddrruruuuruu.lru")
+  tab.click("Finish and count")
 }
 
 // She runs the house mob into the forcing pen with the race gate shut, and stands over them.

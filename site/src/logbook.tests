@@ -1,13 +1,10 @@
-import test_tabs { BrowserTab, css, wait }
+import test_tabs { css, wait }
 import ./driving {
-  ease_them_through, entry, figures, fill_logbook, hold, open_yards, sort_by_the_warning,
+  ease_them_through, entry, figures, fill_logbook, hold, make_a_short_run, notice, open_yards, rows,
+  sort_by_the_warning,
 }
 
 with test_tabs
-
-fn rows(tab: BrowserTab) -> List<Text> {
-  tab.texts(css(".standings td")).chunks(4).map(cells => cells.join(" | "))
-}
 
 const nothing_yet = "Sort some sheep, and your run will be entered here."
 
@@ -124,8 +121,6 @@ test "a run that's only partly sorted is entered, under its own job" {
   expect tab.is_visible(nothing_yet)
 }
 
-const notice = "Some saved runs couldn’t be read."
-
 test "a good run is shown, ranked and kept beside an entry that can't be read" {
   set_time_limit(120s)
   tab = open_yards()
@@ -163,13 +158,6 @@ test "a JSON object with no entries is an empty logbook, but a JSON list is a da
   tab.store(:local, "logbook", text)
   if each(false, true) { tab.reload() }
   expect tab.is_visible(nothing_yet) and tab.is_visible(notice) == is_damaged
-}
-
-// One of the house mob is in a pen after this, so the run is entered.
-fn make_a_short_run(tab: BrowserTab) {
-  tab.press("3")
-  driving.walk_route(tab, "ddddddddrruruuuruu.lru")
-  tab.click("Finish and count")
 }
 
 test "whatever is wrong with an entry, and wherever it is, every other run is kept" {

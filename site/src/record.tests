@@ -1,10 +1,8 @@
 // Each mob's record, in the briefing and in the debrief.
 import test_tabs { BrowserTab, css, wait }
-import ./driving { entry, figures, fill_logbook, open_yards }
+import ./driving { entry, figures, fill_logbook, open_yards, record_lines }
 
 with test_tabs
-
-fn record_lines(tab: BrowserTab) -> List<Text> { tab.texts(css(".record")) }
 
 // What the briefing says of the house mob, Weaning day and the hill mob.
 fn records(tab: BrowserTab) -> List<Text> {
