@@ -67,8 +67,13 @@ The logbook ranks calm runs first, then by animals in the right pen, and then by
 
 If the saved logbook is damaged, every run that can still be read is shown, ranked and kept, even where the text round it isn't JSON. The page says "Some saved runs couldn't be read." until your next run is saved, and then sets the damaged text aside under `logbook.unread`. A JSON object with no `entries` and no readable run, such as `{}`, is taken for an empty logbook, and gets no notice.
 
+If a sound logbook is damaged while the page is open, the runs that the page had from it stay. Those that can be read from the damaged text are shown, ranked and counted for the record as soon as the page learns of the change. They're kept when your next run is saved, even if it hadn't learned of it by then. A run that's in both is listed once, and where several runs are exactly alike, there are as many as in whichever has more of them. If the text then changes again, runs are only rescued from the newest.
+
+If a run can't be saved, the page says so, keeps it until a reload, and saves it with your next. But if another tab changes the logbook in between, this one saves no more runs until it's reloaded, and leaves the other's text as it is. If that text is damaged, its runs are still shown, with the unsaved ones counted among those that the page had.
+
 - **Proved:** A mob's ranking has all of its runs and no others, and never a rough one above a calm one. Entering a run adds it after those that were read, and changes none of them.
-- **Only tested:** Runs are read, rescued and saved, once each and under their own mob. The proofs here and for the record go by whatever runs the logbook holds.
+- **Proved:** Putting rescued runs with those that the page had loses none, doubles none and makes none up. Each comes as many times as in whichever has more of it.
+- **Only tested:** Runs are read, picked out of damaged text and saved, once each and under their own mob, and the page puts the right two lists together. So it's only tested that saving a run never loses a saved run that can be read, whenever the damage came. The proofs here and for the record go by whatever runs the logbook holds.
 
 ### The record
 

@@ -112,8 +112,10 @@ test "a run that comes with the damage is shown and counted after a save has fai
   sort_by_the_warning(tab)
   expect record_lines(tab) == ["0:13 off your record of 0:50."]
   expect times(tab) == ["0:50", "1:03", "1:03", "1:10"]
+
+  // Another tab has saved since the failure, so this one no longer does.
   tab.reload()
-  expect times(tab).filter(it => it != "1:03") == ["0:50", "1:10"]
+  expect times(tab) == ["0:50", "1:10"]
 }
 
 // What another tab leaves in storage. It has only two kinds of run, of 0:50 and of 1:10, so that

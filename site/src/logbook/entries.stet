@@ -32,6 +32,40 @@ pub fn Logbook.add(edit self, entry: Entry) -> RecordComparison? {
   comparison
 }
 
+// The runs that she had, and then those that were rescued and aren't among them. Runs have no ids,
+// so two that are exactly alike are taken for the same run, one for one.
+pub fn with_rescued(had: [Entry], rescued: [Entry]) -> List<Entry> {
+  claim had.is_prefix_of(result)
+  claim every run: Entry {
+    result.count_of(run) == max(had.count_of(run), rescued.count_of(run))
+  }
+
+  // No run is lost or made up, and rescuing runs that she already has changes nothing.
+  claim every run: Entry { result.has(run) == (had.has(run) or rescued.has(run)) }
+  claim if every run in rescued { rescued.count_of(run) <= had.count_of(run) } { result == had }
+
+  if rescued.is_empty() { return had }
+  var unmatched = Map<Entry, Int>()
+  for at, run in had {
+    invariant every other: Entry { (unmatched.get(other) else 0) == had[..at].count_of(other) }
+
+    unmatched.get_or_insert(run, 0) += 1
+  }
+
+  var runs: List<Entry> = had
+  for at, run in rescued {
+    invariant every other: Entry {
+      (before, seen) = (had.count_of(other), rescued[..at].count_of(other))
+      runs.count_of(other) == max(before, seen)
+        and (unmatched.get(other) else 0) == max(before - seen, 0)
+    }
+
+    if edit unmatched.get(run) is some(left) and left > 0 { left -= 1 } else { runs.push(run) }
+  }
+
+  runs
+}
+
 pub fn best_first(entries: [Entry], job: Job) -> List<Score> {
   claim is_permutation(result, entries.filter(it => it.job == job).map(it => it.score))
   claim every lower in 0..result.size {

@@ -1,6 +1,6 @@
 // Keeps the player's finished runs in this browser.
 import storage
-import ../logbook/entries { Entry, best_first, record_in }
+import ../logbook/entries { Entry, Logbook, best_first, record_in, with_rescued }
 import ../logbook/saved_text { read_whole, rescue }
 import ../rules/record { RecordComparison }
 import ../rules/scoring { Score }
@@ -9,20 +9,24 @@ import ../sim/jobs { Job }
 
 const key = "logbook"
 
-// The saved text, if the slot can't read it. Otherwise this is empty.
-var damaged_text = ""
-
-// A slot's default stands in for text that it can't read, both to show and to change. The default
-// here is the runs that are rescued from that text, so a new run is saved after all of them. The
-// slot sets the damaged text aside as it saves.
-live logbook = storage.slot(key, rescue(@damaged_text), from_text: read_whole)
+// While the saved text is damaged, the slot keeps whatever it had before. It sets that text aside
+// as it saves.
+live logbook = storage.slot(key, Logbook {}, from_text: read_whole)
 
 pub live is_damaged = @logbook.is_unreadable
+
+var saved_text = ""
+
+// Once a save has failed, the slot stops reading, so it can't say whether the text is damaged now.
+live needs_rescue = if @logbook.has_failed { read_whole(@saved_text) is none } else { @is_damaged }
+
+live rescued: List<Entry> = if @needs_rescue { rescue(@saved_text).entries } else { [] }
+live entries = with_rescued(@logbook.value.entries, @rescued)
 
 // This is done as the page opens, when another tab saves, and just before this one does.
 fn catch_up() {
   @logbook.read_again()
-  @damaged_text = if @is_damaged { Storage.get(:local, key) else "" } else { "" }
+  @saved_text = Storage.get(:local, key) else ""
 }
 
 task catch_up_on_opening { catch_up() }
@@ -36,11 +40,15 @@ pub fn enter(attempt: Attempt) -> RecordComparison? {
 
   entry = Entry { job: attempt.run.job, score: attempt.run.score() }
   catch_up()
-  @logbook.change(it => it.add(entry))
+  readable = @rescued
+  @logbook.change(it => {
+    it.entries = with_rescued(it.entries, readable)
+    it.add(entry)
+  })
 }
 
 // A job's runs, best first.
-pub fn standings(job: Job) -> List<Score> { best_first(@logbook.value.entries, job) }
+pub fn standings(job: Job) -> List<Score> { best_first(@entries, job) }
 
 // A job's record, in seconds.
-pub fn record(job: Job) -> Int? { record_in(@logbook.value.entries, job) }
+pub fn record(job: Job) -> Int? { record_in(@entries, job) }
